@@ -1,0 +1,15 @@
+# Notes
+
+## Open questions
+- **Which timeout counts when the log and the license disagree?** A logged timeout is believed, early or late, since it says when the seat really came back. The report says how many were off, and by how much. Replays use the license's timeout.
+- **Does a reader on two devices take two seats?** The spec counts readers, so no. A reader who is refused by a full house while holding one of its seats isn't counted as locked out, and is reported separately.
+- **How quick is a quick retry, and when is a seat idle?** Within 10 minutes of the last try, and from 5 minutes after the last request. Both are options.
+- **How long would a reader who gave up have stayed?** The log can't say. A replay gives them the firm's median visit.
+
+## Rules that must always hold
+1. A reader's quick retries count as one lockout, however many there are.
+2. A session with no sign-out ends at its timeout.
+3. A replay never seats more readers than there are seats, and turns nobody away while one is free.
+4. A refusal while a seat was free is reported separately, and never counts toward a lockout.
+5. No refusal is lost or counted twice.
+6. If the log kept to the license, replaying it with nothing changed gives the lockouts that really happened.
