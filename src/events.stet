@@ -1,0 +1,21 @@
+// What the publisher's log says, and when.
+
+// A place in the log's order. Events with the same time happen in the order of their lines.
+pub data Instant { time: Moment, line: Size }
+
+pub Instant is Ordered
+
+// For something that no line logs, such as a timeout that falls due. It comes before everything
+// that's logged at that time.
+pub fn Instant.start_of(time: Moment) -> Instant { Instant { time, line: 0 } }
+
+// About 1,900 years, so that any logged time plus a few periods is still a Moment.
+pub const max_minutes = 1_000_000_000
+
+pub type Period = Duration
+  where 0s < it <= max_minutes * 1m, "must be above zero, and at most a billion minutes"
+
+pub type Kind = sign_in | page | sign_out | timeout | refusal
+
+// One thing that happened to one reader.
+pub data Event { at: Instant, kind: Kind }
