@@ -1,0 +1,98 @@
+// Sorts one reader's refusals by their cause, and joins the repeated tries into lockouts.
+import ./coverage { Coverage }
+import ./events { Event, Instant, Period }
+import ./sessions { Session }
+
+pub type Cause =
+  | full  // other readers held every seat
+  | seat_free
+  | own_seat  // every seat was held, one of them by this reader
+
+pub data Refusal {
+  at: Instant,
+  cause: Cause,
+  next_session: Size,  // how many sessions the reader had begun by then
+}
+
+pub type Tries = List<Refusal> where it.size > 0
+
+// One unmet need.
+pub data Lockout {
+  tries: Tries,
+  session: Size?,  // the index of the reader's session that ended the wait, or none if they gave up
+}
+
+pub fn Lockout.start(self) -> Instant { @tries[0].at }
+
+fn classify(at: Instant, sessions: [Session], held: Coverage, seats: Int) -> Refusal {
+  next_session = sessions.partition_point(session => session.start() < at)
+  cause: Cause = if held.count_at(at) < seats {
+    :seat_free
+  } else if next_session > 0 and at < sessions[next_session - 1].end {
+    :own_seat
+  } else {
+    :full
+  }
+
+  Refusal { at, cause, next_session }
+}
+
+// `events` and `sessions` are one reader's, in order, and `held` is the whole firm's.
+pub fn refusals(events: [Event], sessions: [Session], held: Coverage, seats: Int) -> List<Refusal> {
+  // Each logged refusal is there once.
+  claim result.map(refusal => refusal.at)
+    == events.filter(event => event.kind == :refusal).map(event => event.at)
+
+  claim every refusal in result {
+    (refusal.cause == :seat_free)
+      == (held.spans.count(span => span.start <= refusal.at < span.end) < seats)
+  }
+
+  events
+    .filter(event => event.kind == :refusal)
+    .map(event => classify(event.at, sessions, held, seats))
+}
+
+// Whether the reader stopped trying after this refusal: for good, for a while or by getting in.
+spec fn stops_after(refusals: [Refusal], i: Int, retry_gap: Duration) -> Bool {
+  not (0 <= i < refusals.size - 1)
+    or refusals[i + 1].at.time - refusals[i].at.time > retry_gap
+    or refusals[i + 1].next_session != refusals[i].next_session
+}
+
+fn is_retry(earlier: Refusal, later: Refusal, retry_gap: Period) -> Bool {
+  later.next_session == earlier.next_session and later.at.time - earlier.at.time <= retry_gap
+}
+
+fn session_soon_after(refusal: Refusal, sessions: [Session], retry_gap: Period) -> Size? {
+  session = try sessions.get(refusal.next_session)
+  if session.start().time - refusal.at.time <= retry_gap { refusal.next_session } else { none }
+}
+
+// A refusal with another cause isn't one of a lockout's tries. It does show that the reader was
+// still trying, so it keeps the tries on either side of it together.
+pub fn join(refusals: [Refusal], sessions: [Session], retry_gap: Period) -> List<Lockout> {
+  // The lockouts' tries are the refusals by a full house, each one once, and no others.
+  claim result.flat_map(lockout => lockout.tries)
+    == refusals.filter(refusal => refusal.cause == :full)
+
+  // Retrying never inflates the need: each run of quick retries makes one lockout at most.
+  claim result.size <= range_list(0, refusals.size).count(i => stops_after(refusals, i, retry_gap))
+
+  var lockouts = List<Lockout>(), tries = List<Refusal>()
+  for i, refusal in refusals {
+    invariant lockouts.flat_map(lockout => lockout.tries) + tries
+      == refusals[..i].filter(earlier => earlier.cause == :full)
+    invariant i < refusals.size or tries.is_empty()
+    invariant lockouts.size <= range_list(0, i).count(k => stops_after(refusals, k, retry_gap))
+
+    if refusal.cause == :full { tries.push(refusal) }
+    is_last_try = i + 1 == refusals.size or not is_retry(refusal, refusals[i + 1], retry_gap)
+    if is_last_try and not tries.is_empty() {
+      lockouts.push(Lockout { tries, session: session_soon_after(refusal, sessions, retry_gap) })
+      tries = []
+    }
+  }
+
+  lockouts
+}
