@@ -1,0 +1,64 @@
+// What a firm's readers wanted, whether or not they got it.
+import ./events { Instant, Period }
+import ./history { History, Reader }
+import ./seating { ReaderId }
+import ./sessions { Session }
+
+// One need for a seat: a session, a lockout, or a lockout and the session that ended it.
+pub data Visit {
+  reader: ReaderId,
+  asks: List<Instant>,  // the refused tries, and then the session's requests
+  try_count: Size,
+  sign_out: Instant?,
+} where asks.size > 0 and try_count <= asks.size
+
+// The reader gave up, so the log doesn't say how long they'd have stayed.
+pub fn Visit.was_unserved(self) -> Bool { @try_count == @asks.size }
+
+pub fn visits(past: History) -> List<Visit> {
+  var found = List<Visit>()
+  for id, reader in past.readers { found.append(visits_by(id, reader)) }
+  found
+}
+
+fn visits_by(id: ReaderId, reader: Reader) -> List<Visit> {
+  var found = reader.sessions.map(session => Visit {
+    reader: id,
+    asks: session.requests,
+    try_count: 0,
+    sign_out: if session.is_abandoned() { none } else { session.end },
+  })
+
+  for lockout in reader.lockouts {
+    tries = lockout.tries.map(refusal => refusal.at)
+    if lockout.session is some(index) {
+      edit visit = found[index]
+      visit.asks = tries + reader.sessions[index].requests
+      visit.try_count = lockout.tries.size
+    } else {
+      found.push(Visit { reader: id, try_count: tries.size, asks: tries, sign_out: none })
+    }
+  }
+
+  found
+}
+
+fn length_under(session: Session, timeout: Period) -> Duration {
+  end = if session.is_abandoned() {
+    session.last_request().time + timeout
+  } else {
+    session.end.time
+  }
+
+  end - session.start().time
+}
+
+// The median length of the firm's sessions, if the abandoned ones had ended at this timeout.
+pub fn typical_stay(past: History, timeout: Period) -> Duration? {
+  var lengths = past.readers.flat_map(reader => {
+    reader.sessions.map(session => length_under(session, timeout))
+  })
+
+  lengths.sort()
+  lengths.get(lengths.size / 2)
+}

@@ -1,0 +1,89 @@
+// Plays a firm's demand again, under a license of your choice.
+import ./demand { Visit }
+import ./events { Instant, Period }
+import ./firms { License }
+import ./history { History }
+import ./seating { Seating }
+
+pub data Outcome {
+  lockouts: Int = 0,
+  gave_up: Int = 0,   // lockouts that lasted to the end of the visit
+  cut_offs: Int = 0,  // times that a reader came back from a pause to find the session timed out
+  peak: Size = 0,
+}
+
+type Status = arriving | seated | locked_out
+
+// A visit's next step, which is one of its asks or, after the last of them, its sign-out.
+data Cursor {
+  at: Instant,
+  visit: Size,
+  step: Size = 0,
+  status: Status = :arriving,
+  head_start: Duration = 0s,  // how much sooner the reader got in than they did in the log
+}
+
+type Replay {
+  seating: Seating,
+  timeout: Period,
+  typical_stay: Duration?,
+  outcome: Outcome = Outcome {},
+}
+
+pub fn run(past: History, license: License) -> Outcome {
+  // Replayed occupancy never exceeds the seat count.
+  claim result.peak <= license.seats
+
+  visits = demand.visits(past)
+  var replay = Replay {
+    seating: Seating(license.seats),
+    timeout: license.timeout,
+    typical_stay: demand.typical_stay(past, license.timeout),
+  }
+
+  arrivals = List.filled_by(visits.size, i => Cursor { at: visits[i].asks[0], visit: i })
+  var pending = Heap.of(arrivals, is_sooner)
+  while pending.pop(is_sooner) is some(cursor) {
+    if replay.step(visits[cursor.visit], cursor) is some(next) { pending.push(next, is_sooner) }
+  }
+
+  Outcome { ..replay.outcome, peak: replay.seating.peak }
+}
+
+fn is_sooner(a: Cursor, b: Cursor) -> Bool { a.at < b.at }
+
+// Takes one step of a visit, and returns the next if there is one.
+fn Replay.step(edit self, visit: Visit, current: Cursor) -> Cursor? {
+  var cursor = current
+  @seating.time_out(cursor.at.time)
+  if cursor.step == visit.asks.size {
+    @seating.release(visit.reader)
+    return none
+  }
+
+  @ask(visit, edit cursor)
+  if cursor.status == :seated and cursor.step < visit.try_count {
+    // There's no need to retry. The session that followed the wait, if any, starts now instead.
+    sign_in = try visit.asks.get(visit.try_count)
+    cursor.head_start = sign_in.time - cursor.at.time
+    cursor.step = visit.try_count
+  }
+
+  cursor.step += 1
+  if cursor.status == :locked_out and cursor.step == visit.asks.size { @outcome.gave_up += 1 }
+  logged = try (visit.asks.get(cursor.step) else visit.sign_out)
+  Cursor { ..cursor, at: Instant { ..logged, time: logged.time - cursor.head_start } }
+}
+
+fn Replay.ask(edit self, visit: Visit, edit cursor: Cursor) {
+  stay = if visit.was_unserved() {
+    @typical_stay else panic("a firm with no sessions locks nobody out")
+  } else {
+    @timeout
+  }
+
+  answer = @seating.hold(visit.reader, cursor.at.time + stay)
+  if cursor.status == :seated and answer != :still_seated { @outcome.cut_offs += 1 }
+  if cursor.status != :locked_out and answer == :refused { @outcome.lockouts += 1 }
+  cursor.status = if answer == :refused { :locked_out } else { :seated }
+}
