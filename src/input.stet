@@ -1,0 +1,70 @@
+// Reads the two CSV files: the licenses and the log.
+import csv
+import io
+import time
+import ./events { Event, Instant, Kind, max_minutes }
+import ./firms { Firm, License, Seats }
+
+// A mistake in a file. The message says where it is.
+pub data Invalid { message: Text }
+
+type Name = Text where not it.is_blank(), "can't be blank"
+type Minutes = Int where 1 <= it <= max_minutes
+
+data LicenseRow { firm: Name, seats: Seats, timeout_minutes: Minutes }
+data EventRow { time: time.Timestamp, firm: Name, reader: Name, event: Kind }
+
+LicenseRow is csv.Csv
+EventRow is csv.Csv
+
+fn invalid(line: Int, problem: Str) -> Invalid { Invalid { message: "{problem}, on line {line}" } }
+
+fn check_syntax(rows: csv.LineReader, outcome: csv.LineResult) {
+  if outcome is :invalid(kind) { fail invalid(rows.error_line(), "{kind.message()}") }
+}
+
+// Passes on each row with the number of its line, keeping only one in memory.
+fn each_row<T: csv.Csv + Owned>(take source: io.Reader, handle: fn(T, Size) fails Invalid) {
+  var rows = csv.named_line_reader(',')
+  source.each_line(line => {
+    outcome = rows.add_line(line)
+    check_syntax(rows, outcome)
+
+    // A spreadsheet saves a blank line as a row of empty cells.
+    if outcome is :row and not rows.row.all(cell => cell.is_empty()) {
+      row = rows.decode<T>(csv.RecordOptions { trim_cells: true }) catch e {
+        fail Invalid { message: "{e}" }
+      }
+
+      handle(row, rows.line)
+    }
+  })
+
+  ending = rows.end()
+  check_syntax(rows, ending)
+
+  // A file with no rows hasn't had its header checked yet.
+  for column in csv.column_names<T>() {
+    if not rows.names.has(column) { fail invalid(1, "there's no column called {column}") }
+  }
+}
+
+// Returns the firms by name, with no readers yet.
+pub fn read_licenses(take source: io.Reader) -> Map<Text, Firm> {
+  var licensed = Map<Text, Firm>()
+  each_row<LicenseRow>(source, (row, line) => {
+    if licensed.has(row.firm) { fail invalid(line, "{row.firm} already has a license") }
+    license = License { seats: row.seats, timeout: row.timeout_minutes * 1m }
+    licensed[row.firm] = Firm { license, readers: Map() }
+  })
+
+  licensed
+}
+
+pub fn read_log(take source: io.Reader, edit licensed: Map<Text, Firm>) {
+  each_row<EventRow>(source, (row, line) => {
+    edit firm = licensed.get(row.firm) else fail invalid(line, "{row.firm} has no license")
+    event = Event { at: Instant { time: row.time.moment(), line }, kind: row.event }
+    firm.readers.get_or_insert(row.reader, []).push(event)
+  })
+}

@@ -1,0 +1,48 @@
+// The summary of what happened at one firm.
+import printf
+import ./history { History }
+import ./wording { columns, duration, micros, section, share }
+
+pub fn summary(name: Str, past: History) -> Text {
+  seats = past.license.seats.with_noun("seat", "seats")
+  readers = past.readers.size.with_noun("reader", "readers")
+  timeout = duration(past.license.timeout)
+  "{printf.replace_control_chars(name)}: {seats}, {timeout} idle timeout, {readers}\n"
+    + section("Occupancy", seat_use(past))
+    + section("Refusals", refusals(past))
+}
+
+fn seat_use(past: History) -> Text {
+  seats = past.occupancy
+  held = seats.held.total_micros()
+  active = seats.active.total_micros()
+  abandoned = seats.abandoned.total_micros()
+  paused = held - active - abandoned
+  rows: List<List<Text>> = [
+    ["Sessions", "{seats.held.spans.size} ({seats.abandoned.spans.size} abandoned)"],
+    ["Most seats held at once", "{seats.held.peak()}"],
+    ["Most seats active at once", "{seats.active.peak()}"],
+    ["Time with no seat free", duration(seats.held.time_with_at_least(past.license.seats))],
+    ["Seat time active", "{micros(active)} ({share(active, held)})"],
+    ["Seat time idle, paused", "{micros(paused)} ({share(paused, held)})"],
+    ["Seat time idle, abandoned", "{micros(abandoned)} ({share(abandoned, held)})"],
+  ]
+
+  columns(rows, text_columns: 2)
+}
+
+fn refusals(past: History) -> Text {
+  all = past.readers.flat_map(reader => reader.lockouts)
+  tries = past.count_refusals(:full).with_noun("refusal", "refusals")
+  beside_abandoned = all.count(lockout => past.occupancy.abandoned.count_at(lockout.start()) > 0)
+  rows: List<List<Text>> = [
+    ["Lockouts", "{past.count_lockouts()} (from {tries})"],
+    ["  where the reader gave up", "{all.count(lockout => lockout.session is none)}"],
+    ["  begun while a seat was abandoned", "{beside_abandoned}"],
+    ["Readers locked out", "{past.readers.count(reader => not reader.lockouts.is_empty())}"],
+    ["Refusals while a seat was free", "{past.count_refusals(:seat_free)}"],
+    ["Refusals of a reader who had a seat", "{past.count_refusals(:own_seat)}"],
+  ]
+
+  columns(rows, text_columns: 2)
+}
