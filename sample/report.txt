@@ -17,6 +17,13 @@ Abbott & Cole: 2 seats, 30m idle timeout, 3 readers
     Refusals while a seat was free       1
     Refusals of a reader who had a seat  0
 
+  Replay
+                     Seats  Timeout  Lockouts  Gave up  Cut off  Peak
+    As licensed          2      30m         1        0        0     2
+    More seats           3      30m         0        0        0     3
+    Shorter timeout      2      15m         0        0        1     2
+    Both changes reduce lockouts equally.
+
 Birch, Dunn LLP: 1 seat, 20m idle timeout, 2 readers
 
   Occupancy
@@ -35,3 +42,10 @@ Birch, Dunn LLP: 1 seat, 20m idle timeout, 2 readers
     Readers locked out                   1
     Refusals while a seat was free       0
     Refusals of a reader who had a seat  0
+
+  Replay
+                     Seats  Timeout  Lockouts  Gave up  Cut off  Peak
+    As licensed          1      20m         1        1        0     1
+    More seats           2      20m         0        0        0     2
+    Shorter timeout      1      10m         1        1        0     1
+    Adding seats leaves the fewest lockouts.

@@ -2,16 +2,19 @@
 import cli
 import io
 import system
+import ./comparison
 import ./events { Period }
-import ./firms { Firm }
+import ./firms { Firm, Seats }
 import ./history { History, Thresholds }
 import ./input
 import ./report
 
-// Rebuilds each firm's use of its license, and finds its lockouts and abandoned seats.
+// Rebuilds each firm's use of its license, and compares more seats with a shorter idle timeout.
 data Options {
   licenses: cli.File,       // CSV with the columns firm, seats and timeout_minutes
   log: cli.FileOrDash?,     // CSV with the columns time, firm, reader and event, or standard input
+  add_seats: Seats?,        // replay with this many more seats (a tenth more by default)
+  timeout: Period?,         // replay with this idle timeout (half the firm's by default)
   retry_gap: Period = 10m,  // a refusal this soon after the last is a retry
   idle_after: Period = 5m,  // a seat is idle after this long without a request
 }
@@ -20,7 +23,7 @@ Options is cli.Cli { licenses as "LICENSES", log as "LOG" }
 
 fn describe(name: Str, take firm: Firm, options: Options) -> Text {
   past = History(firm, Thresholds { retry_gap: options.retry_gap, idle_after: options.idle_after })
-  report.summary(name, past)
+  report.summary(name, past) + comparison.compare(past, options.add_seats, options.timeout)
 }
 
 fn report_invalid(file: Str, problem: input.Invalid) -> u8 {

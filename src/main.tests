@@ -21,6 +21,13 @@ fn error_result(exit_code: u8, message: Str) -> CommandResult {
   CommandResult { exit_code, stderr: "turned-away: {message}\n" }
 }
 
+// The lines that a command prints, without the spaces that align them.
+fn printed(arguments: Str, log: Str = "") -> List<Text> {
+  ran = run_command(arguments, input: log)
+  expect (ran.exit_code, ran.stderr) == (0, "")
+  ran.stdout.lines().map(line => line.words().list().join(" "))
+}
+
 test "the sample gives its report, from a file or standard input" with scenarios {
   with_tool(() => {
     expected = CommandResult { stdout: sample_report }
@@ -112,5 +119,30 @@ test "a damaged log is reported on or refused, and never crashes the program" (
     write_file("damaged", log)
     ran = run_command("licenses damaged")
     expect ran.exit_code == if ran.stdout.is_empty() { 1 } else { 0 }
+  })
+}
+
+test "the options choose what's replayed" with scenarios {
+  with_tool(() => {
+    lines = printed("licenses log --add-seats 3 --timeout 25m")
+    expect lines.has("More seats 5 30m 0 0 0 3")
+    expect lines.has("Shorter timeout 2 25m 1 0 0 2")
+    expect lines.has("Longer timeout 1 25m 1 1 0 1")
+  })
+}
+
+test "by default, a replay adds a tenth more seats or halves the timeout" with scenarios {
+  with_tool(() => {
+    write_file("large", "firm,seats,timeout_minutes\nAcme,41,15\n")
+    lines = printed("large", header)
+    expect lines.has("More seats 46 15m 0 0 0 0")
+    expect lines.has("Shorter timeout 41 7m 30s 0 0 0 0")
+  })
+}
+
+test "the options set what counts as a retry, and as idle" with scenarios {
+  with_tool(() => {
+    expect printed("licenses log --retry-gap 29s").has("Lockouts 10 (from 10 refusals)")
+    expect printed("licenses log --idle-after 1h").has("Seat time active 1h 42m (100%)")
   })
 }

@@ -1,0 +1,58 @@
+// Compares adding seats with shortening the timeout.
+import ./events { Period }
+import ./firms { License, Seats }
+import ./history { History }
+import ./replay { Outcome }
+import ./wording { columns, duration, section }
+
+// The defaults scale with the firm: a tenth more seats, rounded up, and half the timeout.
+pub fn compare(past: History, add_seats: Seats?, timeout: Period?) -> Text {
+  current = past.license
+  bigger = License { ..current, seats: current.seats + (add_seats else current.seats.ceil_div(10)) }
+  retimed = License { ..current, timeout: timeout else (current.timeout / 2) }
+  unchanged = replay.run(past, current)
+  with_seats = replay.run(past, bigger)
+  with_timeout = replay.run(past, retimed)
+  rows: List<List<Text>> = [
+    ["", "Seats", "Timeout", "Lockouts", "Gave up", "Cut off", "Peak"],
+    row("As licensed", current, unchanged),
+    row("More seats", bigger, with_seats),
+    row(timeout_label(retimed.timeout, current.timeout), retimed, with_timeout),
+  ]
+
+  conclusion = verdict(unchanged.lockouts, with_seats.lockouts, with_timeout.lockouts)
+  section("Replay", columns(rows, text_columns: 1) + conclusion)
+}
+
+fn row(label: Str, license: License, outcome: Outcome) -> List<Text> {
+  [
+    label,
+    "{license.seats}",
+    duration(license.timeout),
+    "{outcome.lockouts}",
+    "{outcome.gave_up}",
+    "{outcome.cut_offs}",
+    "{outcome.peak}",
+  ]
+}
+
+// One --timeout applies to every firm, so it may not be shorter than this one's.
+fn timeout_label(proposed: Period, current: Period) -> Text {
+  if proposed == current { return "Same timeout" }
+  if proposed < current { "Shorter timeout" } else { "Longer timeout" }
+}
+
+fn verdict(unchanged: Int, with_seats: Int, with_timeout: Int) -> Text {
+  if unchanged == 0 { return "There are no lockouts to prevent." }
+  if min(with_seats, with_timeout) >= unchanged { return "Neither change reduces lockouts." }
+  if with_seats == with_timeout { return "Both changes reduce lockouts equally." }
+  best = if with_seats < with_timeout { "Adding seats" } else { "Changing the timeout" }
+  "{best} leaves the fewest lockouts."
+}
+
+expect timeout_label(30m, 30m) == "Same timeout"
+expect verdict(0, 0, 1) == "There are no lockouts to prevent."
+expect verdict(3, 3, 4) == "Neither change reduces lockouts."
+expect verdict(3, 2, 2) == "Both changes reduce lockouts equally."
+expect verdict(3, 2, 4) == "Adding seats leaves the fewest lockouts."
+expect verdict(3, 2, 1) == "Changing the timeout leaves the fewest lockouts."
