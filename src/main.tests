@@ -146,3 +146,23 @@ test "the options set what counts as a retry, and as idle" with scenarios {
     expect printed("licenses log --idle-after 1h").has("Seat time active 1h 42m (100%)")
   })
 }
+
+test "a log that doesn't fit the license comes with warnings" with scenarios {
+  log = """
+    time,firm,reader,event
+    2026-01-05T09:00:00Z,Acme,ann,page
+    2026-01-05T09:10:00Z,Acme,bob,sign_in
+    2026-01-05T09:11:00Z,Acme,cy,sign_out
+    2026-01-05T09:26:00Z,Acme,ann,timeout
+    2026-01-05T09:41:00Z,Acme,bob,timeout
+    """
+
+  with_tool(() => {
+    lines = printed("acme", log)
+    expect lines.has("Sessions that begin with a page request: 1")
+    expect lines.has("Sign-outs and timeouts with no session to end: 1")
+    expect lines.has("Timeouts logged early or late: 2, by up to 4m")
+    expect lines.has("More readers were signed in than there are seats, for 16m")
+    expect lines.has("As licensed 1 30m 1 1 0 1")
+  })
+}

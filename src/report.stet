@@ -10,6 +10,7 @@ pub fn summary(name: Str, past: History) -> Text {
   "{printf.replace_control_chars(name)}: {seats}, {timeout} idle timeout, {readers}\n"
     + section("Occupancy", seat_use(past))
     + section("Refusals", refusals(past))
+    + section("Check the log", warnings(past).join("\n"))
 }
 
 fn seat_use(past: History) -> Text {
@@ -45,4 +46,37 @@ fn refusals(past: History) -> Text {
   ]
 
   columns(rows, text_columns: 2)
+}
+
+// Signs that the log is incomplete, or that the license isn't the one that the server enforced.
+fn warnings(past: History) -> List<Text> {
+  var found = List<Text>()
+  if past.missing_sign_ins > 0 {
+    found.push("Sessions that begin with a page request: {past.missing_sign_ins}")
+  }
+
+  if past.stray_ends > 0 {
+    found.push("Sign-outs and timeouts with no session to end: {past.stray_ends}")
+  }
+
+  errors = timeout_errors(past)
+  if errors.max() is some(worst) {
+    found.push("Timeouts logged early or late: {errors.size}, by up to {duration(worst)}")
+  }
+
+  held = past.occupancy.held
+  if held.peak() > past.license.seats {
+    length = duration(held.time_with_at_least(past.license.seats + 1))
+    found.push("More readers were signed in than there are seats, for {length}")
+  }
+
+  found
+}
+
+// How far each logged timeout was from the license's, where they differ.
+fn timeout_errors(past: History) -> List<Duration> {
+  past.readers
+    .flat_map(reader => reader.sessions.filter(session => session.ending == :timed_out))
+    .map(session => (session.end.time - session.last_request().time - past.license.timeout).abs())
+    .filter(error => error > 0s)
 }

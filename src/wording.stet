@@ -24,8 +24,9 @@ pub fn share(part: i128, whole: i128) -> Text {
   if whole == 0 { "-" } else { "{(200 * part + whole) / (2 * whole)}%" }
 }
 
-// A blank line, a heading, and the body indented below it.
+// A blank line, a heading, and the body indented below it. A section with no body is left out.
 pub fn section(heading: Str, body: Str) -> Text {
+  if body.is_empty() { return "" }
   "\n  {heading}\n" + body.lines().map(line => "    {line}\n").join("")
 }
 
