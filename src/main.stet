@@ -3,6 +3,7 @@ import cli
 import io
 import system
 import ./comparison
+import ./details
 import ./events { Period }
 import ./firms { Firm, Seats }
 import ./history { History, Thresholds }
@@ -17,13 +18,19 @@ data Options {
   timeout: Period?,         // replay with this idle timeout (half the firm's by default)
   retry_gap: Period = 10m,  // a refusal this soon after the last is a retry
   idle_after: Period = 5m,  // a seat is idle after this long without a request
+  details: Bool,            // list each lockout, abandoned session and other refusal
+  timeline: Bool,           // list each change in occupancy
 }
 
 Options is cli.Cli { licenses as "LICENSES", log as "LOG" }
 
 fn describe(name: Str, take firm: Firm, options: Options) -> Text {
   past = History(firm, Thresholds { retry_gap: options.retry_gap, idle_after: options.idle_after })
-  report.summary(name, past) + comparison.compare(past, options.add_seats, options.timeout)
+  var text = report.summary(name, past)
+  text += comparison.compare(past, options.add_seats, options.timeout)
+  if options.details { text += details.cases(past, options.idle_after) }
+  if options.timeline { text += details.timeline(past) }
+  text
 }
 
 fn report_invalid(file: Str, problem: input.Invalid) -> u8 {

@@ -1,5 +1,7 @@
 // These tests run the real main on a simulated machine.
 import server/scenarios { CommandResult, run_command, write_file }
+import ./events { Kind }
+import ./publisher { Person }
 
 const sample_licenses: Str = embed "../sample/licenses.csv"
 const sample_log: Str = embed "../sample/log.csv"
@@ -164,5 +166,57 @@ test "a log that doesn't fit the license comes with warnings" with scenarios {
     expect lines.has("Timeouts logged early or late: 2, by up to 4m")
     expect lines.has("More readers were signed in than there are seats, for 16m")
     expect lines.has("As licensed 1 30m 1 1 0 1")
+  })
+}
+
+test "--details lists the cases behind the totals" with scenarios {
+  with_tool(() => {
+    expect printed("licenses log --details").filter(line => line.starts_with("2026")) == [
+      "2026-11-02T09:20:00Z cy waited 14m 10s 10 1 0 1",
+      "2026-11-02T09:04:00Z ann 2026-11-02T09:34:00Z 25m 1",
+      "2026-11-02T14:00:00Z bob 0",
+      "2026-11-02T10:05:00Z fay gave up 2 1 0 0",
+      "2026-11-02T13:02:00Z fay 2026-11-02T13:22:00Z 15m 0",
+    ]
+  })
+}
+
+test "--timeline lists each change in occupancy, and no handover" with scenarios {
+  log = """
+    time,firm,reader,event
+    2026-01-05T09:00:00Z,Acme,ann,sign_in
+    2026-01-05T09:02:00Z,Acme,ann,sign_out
+    2026-01-05T09:02:00Z,Acme,bob,sign_in
+    2026-01-05T09:10:00Z,Acme,bob,page
+    """
+
+  with_tool(() => {
+    expect printed("acme --timeline", log).filter(line => line.starts_with("2026")) == [
+      "2026-01-05T09:00:00Z 1 0 0",
+      "2026-01-05T09:07:00Z 0 1 0",
+      "2026-01-05T09:10:00Z 1 0 0",
+      "2026-01-05T09:15:00Z 0 0 1",
+      "2026-01-05T09:40:00Z 0 0 0",
+    ]
+  })
+}
+
+table Stamp  | text: Str {
+  earliest   | "0000-01-01T00:00:00Z"
+  nine       | "2026-01-05T09:00:00Z"
+  just_after | "2026-01-05T09:00:00.000001Z"
+  gone_idle  | "2026-01-05T09:05:00Z"
+  timed_out  | "2026-01-05T09:30:00Z"
+  latest     | "9999-12-31T23:59:59Z"
+}
+
+test "any well-formed log gets a report, however little sense it makes" (
+  rows: List<(Stamp, Person, Kind)>,
+) with scenarios {
+  log = rows
+    .map(((stamp, person, kind)) => "{stamp.text},Acme,{person.name},{kind.name}\n")
+    .join("")
+  with_tool(() => {
+    expect printed("acme --details --timeline", header + log).has("Replay")
   })
 }
