@@ -3,7 +3,7 @@ import ./events { Period }
 import ./firms { License, Seats }
 import ./history { History }
 import ./replay { Outcome }
-import ./wording { columns, duration, section }
+import ./wording { columns, duration, number, section }
 
 // The defaults scale with the firm: a tenth more seats, rounded up, and half the timeout.
 pub fn compare(past: History, add_seats: Seats?, timeout: Period?) -> Text {
@@ -27,12 +27,12 @@ pub fn compare(past: History, add_seats: Seats?, timeout: Period?) -> Text {
 fn row(label: Str, license: License, outcome: Outcome) -> List<Text> {
   [
     label,
-    "{license.seats}",
+    number(license.seats),
     duration(license.timeout),
-    "{outcome.lockouts}",
-    "{outcome.gave_up}",
-    "{outcome.cut_offs}",
-    "{outcome.peak}",
+    number(outcome.lockouts),
+    number(outcome.gave_up),
+    number(outcome.cut_offs),
+    number(outcome.peak),
   ]
 }
 

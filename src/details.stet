@@ -3,14 +3,14 @@ import ./events { Instant, Period }
 import ./history { History, Reader }
 import ./lockouts { Cause, Lockout }
 import ./occupancy { Snapshot, abandoned_span }
-import ./wording { columns, duration, moment, section }
+import ./wording { columns, duration, moment, number, section }
 
 data Row { at: Instant, cells: List<Text> }
 
 const seat_headings: List<Text> = ["Active", "Paused", "Abandoned"]
 
 fn seat_cells(seats: Snapshot) -> List<Text> {
-  ["{seats.active}", "{seats.paused}", "{seats.abandoned}"]
+  [number(seats.active), number(seats.paused), number(seats.abandoned)]
 }
 
 fn listing(take headings: List<Text>, take rows: List<Row>, text_columns: Size) -> Text {
@@ -35,7 +35,7 @@ fn lockout_list(past: History) -> Text {
       moment(at.time),
       reader.name,
       ending(lockout, reader),
-      "{lockout.tries.size}",
+      number(lockout.tries.size),
     ]
     Row { at, cells: cells + seat_cells(past.occupancy.snapshot(at)) }
   }))
@@ -56,7 +56,7 @@ fn abandoned_list(past: History, idle_after: Period) -> Text {
       - starts.partition_point(start => start < idle.start)
     at = session.last_request()
     length = duration(idle.end.time - idle.start.time)
-    Row { at, cells: [moment(at.time), reader.name, moment(idle.end.time), length, "{begun}"] }
+    Row { at, cells: [moment(at.time), reader.name, moment(idle.end.time), length, number(begun)] }
   }))
 
   listing(["Last request", "Reader", "Timed out", "Idle", "Lockouts begun"], rows, text_columns: 3)
@@ -66,7 +66,7 @@ fn refusal_list(past: History, cause: Cause) -> Text {
   rows = past.readers.flat_map(reader => {
     reader.refusals.filter(refusal => refusal.cause == cause).map(refusal => {
       at = refusal.at
-      Row { at, cells: [moment(at.time), reader.name, "{past.occupancy.held.count_at(at)}"] }
+      Row { at, cells: [moment(at.time), reader.name, number(past.occupancy.held.count_at(at))] }
     })
   })
 

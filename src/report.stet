@@ -1,7 +1,7 @@
 // The summary of what happened at one firm.
 import printf
 import ./history { History }
-import ./wording { columns, duration, micros, section, share }
+import ./wording { columns, duration, micros, number, section, share }
 
 pub fn summary(name: Str, past: History) -> Text {
   seats = past.license.seats.with_noun("seat", "seats")
@@ -20,9 +20,12 @@ fn seat_use(past: History) -> Text {
   abandoned = seats.abandoned.total_micros()
   paused = held - active - abandoned
   rows: List<List<Text>> = [
-    ["Sessions", "{seats.held.spans.size} ({seats.abandoned.spans.size} abandoned)"],
-    ["Most seats held at once", "{seats.held.peak()}"],
-    ["Most seats active at once", "{seats.active.peak()}"],
+    [
+      "Sessions",
+      "{number(seats.held.spans.size)} ({number(seats.abandoned.spans.size)} abandoned)",
+    ],
+    ["Most seats held at once", number(seats.held.peak())],
+    ["Most seats active at once", number(seats.active.peak())],
     ["Time with no seat free", duration(seats.held.time_with_at_least(past.license.seats))],
     ["Seat time active", "{micros(active)} ({share(active, held)})"],
     ["Seat time idle, paused", "{micros(paused)} ({share(paused, held)})"],
@@ -37,12 +40,12 @@ fn refusals(past: History) -> Text {
   tries = past.count_refusals(:full).with_noun("refusal", "refusals")
   beside_abandoned = all.count(lockout => past.occupancy.abandoned.count_at(lockout.start()) > 0)
   rows: List<List<Text>> = [
-    ["Lockouts", "{past.count_lockouts()} (from {tries})"],
-    ["  where the reader gave up", "{all.count(lockout => lockout.session is none)}"],
-    ["  begun while a seat was abandoned", "{beside_abandoned}"],
-    ["Readers locked out", "{past.readers.count(reader => not reader.lockouts.is_empty())}"],
-    ["Refusals while a seat was free", "{past.count_refusals(:seat_free)}"],
-    ["Refusals of a reader who had a seat", "{past.count_refusals(:own_seat)}"],
+    ["Lockouts", "{number(past.count_lockouts())} (from {tries})"],
+    ["  where the reader gave up", number(all.count(lockout => lockout.session is none))],
+    ["  begun while a seat was abandoned", number(beside_abandoned)],
+    ["Readers locked out", number(past.readers.count(reader => not reader.lockouts.is_empty()))],
+    ["Refusals while a seat was free", number(past.count_refusals(:seat_free))],
+    ["Refusals of a reader who had a seat", number(past.count_refusals(:own_seat))],
   ]
 
   columns(rows, text_columns: 2)
@@ -52,16 +55,16 @@ fn refusals(past: History) -> Text {
 fn warnings(past: History) -> List<Text> {
   var found = List<Text>()
   if past.missing_sign_ins > 0 {
-    found.push("Sessions that begin with a page request: {past.missing_sign_ins}")
+    found.push("Sessions that begin with a page request: {number(past.missing_sign_ins)}")
   }
 
   if past.stray_ends > 0 {
-    found.push("Sign-outs and timeouts with no session to end: {past.stray_ends}")
+    found.push("Sign-outs and timeouts with no session to end: {number(past.stray_ends)}")
   }
 
   errors = timeout_errors(past)
   if errors.max() is some(worst) {
-    found.push("Timeouts logged early or late: {errors.size}, by up to {duration(worst)}")
+    found.push("Timeouts logged early or late: {number(errors.size)}, by up to {duration(worst)}")
   }
 
   held = past.occupancy.held

@@ -4,7 +4,13 @@ import unicode
 
 const micros_per_second = 1_000_000
 
-pub fn moment(at: Moment) -> Text { "{time.Timestamp.of(at)}" }
+pub fn number(count: Int) -> Text { count.with_commas() }
+
+// A timeout can fall after the last time that RFC 3339 can write.
+pub fn moment(at: Moment) -> Text {
+  stamp = time.Timestamp.of(at)
+  if at > stamp.moment() { "after 9999" } else { "{stamp}" }
+}
 
 pub fn duration(length: Duration) -> Text { micros(length.micros()) }
 
@@ -40,6 +46,8 @@ pub fn columns(rows: [List<Text>], text_columns: Size) -> Text {
   }))
 }
 
+expect moment(Moment.from_seconds(253_402_300_799)) == "9999-12-31T23:59:59Z"
+expect moment(Moment.from_seconds(253_402_300_800)) == "after 9999"
 expect duration(0s) == "0m"
 expect duration(250ms) == "250ms"
 expect duration(90.5s) == "1m 30s"
