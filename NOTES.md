@@ -13,3 +13,14 @@
 4. A refusal while a seat was free is reported separately, and never counts toward a lockout.
 5. No refusal is lost or counted twice.
 6. If the log kept to the license, replaying it with nothing changed gives the lockouts that really happened.
+
+## Other rules
+- Names are compared exactly, apart from spaces around them. The same reader name at two firms is two readers.
+- Every licensed firm is reported, in the order of its name's bytes, even with no events. A logged firm with no license is an error, and so is a firm with two.
+- A license applies to the whole log. Seats and minutes of timeout run from 1 to a billion, which keeps the arithmetic exact.
+- A timeout that isn't logged comes before anything that's logged at the same time.
+- A page request with no session starts one, and a sign-out or a timeout with no session is ignored. The report counts both under "Check the log".
+- If the log has more readers signed in than there are seats, the occupancy shows them all, with a warning. Only replays are held to the seat count.
+- A refusal while a seat was free doesn't split a run of retries.
+- A `--timeout` that isn't shorter than a firm's is replayed anyway, and labeled as the same or longer.
+- Times are printed in UTC.
