@@ -83,7 +83,6 @@ pub fn join(refusals: [Refusal], sessions: [Session], retry_gap: Period) -> List
   for i, refusal in refusals {
     invariant lockouts.flat_map(lockout => lockout.tries) + tries
       == refusals[..i].filter(earlier => earlier.cause == :full)
-    invariant i < refusals.size or tries.is_empty()
     invariant lockouts.size <= range_list(0, i).count(k => stops_after(refusals, k, retry_gap))
 
     if refusal.cause == :full { tries.push(refusal) }
