@@ -34,7 +34,7 @@ Both files are CSV with a header. Columns may be in any order, and others are ig
 - **Licenses:** `firm,seats,timeout_minutes`, with one row for each firm.
 - **Log:** `time,firm,reader,event`. A time needs its zone, as in `2026-11-02T09:00:00Z`. An event is `sign_in`, `page`, `sign_out`, `timeout` or `refusal`. Rows may be in any order, but those with the same time must be in the order that they happened.
 
-A firm with ten million events takes about 30 seconds and 2 GB of memory, or 4 GB with both lists.
+A firm with ten million events takes about 30 seconds and 2 GB of memory, or 4 GB with `--details --timeline`.
 
 ## How it counts
 
@@ -48,9 +48,9 @@ A replay is an estimate, since no log shows people who had stopped trying, or ho
 
 Proved, for every input:
 
-- A session whose end isn't logged ends exactly one timeout after its last request. Any other ends at a logged sign-out or timeout.
+- Every session ends at a logged sign-out or timeout, or else exactly one idle timeout after its last request. Matching a logged end to its session is only tested.
 - The seats held at an instant are the sessions that have begun and not ended. A refusal is classed as "while a seat was free" exactly when they're fewer than the seats.
-- Each of a reader's refusals is classed once. The lockouts hold each refusal by a full house once, and no other refusal.
+- Each of a reader's refusals is classed once. The lockouts hold each one classed as "others held every seat" once, and no other. Noticing that the reader held one of the seats is only tested.
 - A reader has no more lockouts than runs of quick retries, so ten quick retries make one. That separate runs stay separate is only tested.
 - Replayed occupancy never exceeds the seat count. The replay's seating refuses a reader only when others hold every seat, pushes nobody out to make room, and times out exactly the seats that are due.
 
