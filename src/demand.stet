@@ -9,11 +9,24 @@ pub data Visit {
   reader: ReaderId,
   asks: List<Instant>,  // the refused tries, and then the session's requests
   try_count: Size,
-  sign_out: Instant?,
+  sign_out: Instant? = none,
+  logged_timeout: Instant? = none,
 } where asks.size > 0 and try_count <= asks.size
 
 // The reader gave up, so the log doesn't say how long they'd have stayed.
 pub fn Visit.was_unserved(self) -> Bool { @try_count == @asks.size }
+
+// A timeout that falls due just when the log has it keeps its place among the events at that time.
+// Otherwise a reader who was refused a moment before it would get the seat in the replay.
+pub fn Visit.deadline(self, due: Moment) -> Instant {
+  claim result.time == due
+
+  if @logged_timeout is some(logged) and logged.time == due {
+    logged
+  } else {
+    Instant.start_of(due)
+  }
+}
 
 pub fn visits(past: History) -> List<Visit> {
   var found = List<Visit>()
@@ -26,7 +39,8 @@ fn visits_by(id: ReaderId, reader: Reader) -> List<Visit> {
     reader: id,
     asks: session.requests,
     try_count: 0,
-    sign_out: if session.is_abandoned() { none } else { session.end },
+    sign_out: if session.ending == :signed_out { session.end } else { none },
+    logged_timeout: if session.ending == :timed_out { session.end } else { none },
   })
 
   for lockout in reader.lockouts {
@@ -36,7 +50,7 @@ fn visits_by(id: ReaderId, reader: Reader) -> List<Visit> {
       visit.asks = tries + reader.sessions[index].requests
       visit.try_count = lockout.tries.size
     } else {
-      found.push(Visit { reader: id, try_count: tries.size, asks: tries, sign_out: none })
+      found.push(Visit { reader: id, try_count: tries.size, asks: tries })
     }
   }
 

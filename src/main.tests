@@ -169,6 +169,22 @@ test "a log that doesn't fit the license comes with warnings" with scenarios {
   })
 }
 
+test "a reader refused just before a timeout is locked out in the replay too" with scenarios {
+  log = """
+    time,firm,reader,event
+    2026-01-05T09:00:00Z,Acme,ann,sign_in
+    2026-01-05T09:30:00Z,Acme,bob,refusal
+    2026-01-05T09:30:00Z,Acme,ann,timeout
+    """
+
+  with_tool(() => {
+    lines = printed("acme", log)
+    expect lines.has("Lockouts 1 (from 1 refusal)")
+    expect lines.has("As licensed 1 30m 1 1 0 1")
+    expect lines.last() == "Both changes reduce lockouts equally."
+  })
+}
+
 test "--details lists the cases behind the totals" with scenarios {
   with_tool(() => {
     expect printed("licenses log --details").filter(line => line.starts_with("2026")) == [

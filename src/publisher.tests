@@ -10,8 +10,9 @@ pub type Action = browse | leave | hit_glitch
 pub type Pause = Int where 0 <= it <= 12
 pub type FewSeats = Int where 1 <= it <= 3
 
-// Someone acts, `pause` minutes after the last move.
-pub data Move { pause: Pause, person: Person, action: Action }
+// Someone acts, `pause` minutes after the last move. If the server logs its timeouts, a quick move
+// comes before those that other readers have in the same minute.
+pub data Move { pause: Pause, person: Person, action: Action, is_quick: Bool }
 
 pub const timeout_minutes = 20
 pub const retry_minutes = 10
@@ -44,17 +45,24 @@ fn Server.log(edit self, person: Person, kind: Kind) {
   @firm.readers.get_or_insert(person.name, []).push(Event { at: instant(@now, @lines), kind })
 }
 
+fn Server.time_out_if_due(edit self, person: Person) {
+  if @last_request.get(person) == @now - timeout_minutes {
+    _ = @last_request.swap_remove(person)
+    @truth.abandoned_minutes += timeout_minutes - active_minutes
+    if @logs_timeouts { @log(person, :timeout) }
+  }
+}
+
+fn Server.sweep(edit self) {
+  for person in Person.all { @time_out_if_due(person) }
+}
+
 fn Server.tick(edit self) {
+  @sweep()
   @truth.held_minutes += @last_request.size
   @truth.active_minutes += @last_request.values().count(at => @now - at < active_minutes)
   @now += 1
   for person in Person.all {
-    if @last_request.get(person) == @now - timeout_minutes {
-      _ = @last_request.swap_remove(person)
-      @truth.abandoned_minutes += timeout_minutes - active_minutes
-      if @logs_timeouts { @log(person, :timeout) }
-    }
-
     if @last_refusal.get(person) == @now - retry_minutes - 1 {
       _ = @last_refusal.swap_remove(person)
       @truth.gave_up += 1
@@ -89,6 +97,12 @@ pub fn serve(moves: [Move], seats: FewSeats, logs_timeouts: Bool) -> (Firm, Trut
   var server = Server { firm: Firm { license, readers: Map() }, logs_timeouts }
   for move in moves {
     for _ in 0..move.pause { server.tick() }
+    if logs_timeouts and move.is_quick {
+      server.time_out_if_due(move.person)
+    } else {
+      server.sweep()
+    }
+
     match move.action {
       :browse => server.browse(move.person)
       :hit_glitch => server.refuse(move.person)
@@ -98,6 +112,6 @@ pub fn serve(moves: [Move], seats: FewSeats, logs_timeouts: Bool) -> (Firm, Trut
     }
   }
 
-  for _ in 0..timeout_minutes { server.tick() }
+  for _ in 0..=timeout_minutes { server.tick() }
   (server.firm, server.truth)
 }

@@ -55,7 +55,7 @@ fn is_sooner(a: Cursor, b: Cursor) -> Bool { a.at < b.at }
 // Takes one step of a visit, and returns the next if there is one.
 fn Replay.step(edit self, visit: Visit, current: Cursor) -> Cursor? {
   var cursor = current
-  @seating.time_out(cursor.at.time)
+  @seating.time_out(cursor.at)
   if cursor.step == visit.asks.size {
     @seating.release(visit.reader)
     return none
@@ -82,7 +82,7 @@ fn Replay.ask(edit self, visit: Visit, edit cursor: Cursor) {
     @timeout
   }
 
-  answer = @seating.hold(visit.reader, cursor.at.time + stay)
+  answer = @seating.hold(visit.reader, visit.deadline(cursor.at.time + stay))
   if cursor.status == :seated and answer != :still_seated { @outcome.cut_offs += 1 }
   if cursor.status != :locked_out and answer == :refused { @outcome.lockouts += 1 }
   cursor.status = if answer == :refused { :locked_out } else { :seated }

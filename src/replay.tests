@@ -71,6 +71,24 @@ test "a refusal while a seat was free isn't demand" {
   expect replayed([(0, :ann, :refusal)], 1, 30m) == Outcome {}
 }
 
+test "a timeout that's logged on time keeps its place among the events at that time" {
+  before: List<(Int, Person, Kind)> = [
+    (0, :ann, :sign_in),
+    (30, :bob, :refusal),
+    (30, :ann, :timeout),
+  ]
+  expect replayed(before, 1, 30m) == Outcome { lockouts: 1, gave_up: 1, peak: 1 }
+  expect replayed(before, 2, 30m) == Outcome { peak: 2 }
+  expect replayed(before, 1, 29m) == Outcome { peak: 1 }
+
+  after: List<(Int, Person, Kind)> = [
+    (0, :ann, :sign_in),
+    (30, :ann, :timeout),
+    (30, :bob, :sign_in),
+  ]
+  expect replayed(after, 1, 30m) == Outcome { peak: 1 }
+}
+
 test "with nothing changed, a replay gives what happened" (
   moves: List<Move>,
   seats: FewSeats,

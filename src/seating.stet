@@ -1,5 +1,6 @@
 // A firm's seats during a replay. This is the only place where a replayed reader can get one.
 import sorted { SortedMap }
+import ./events { Instant }
 
 // A reader's position in their firm's list.
 pub type ReaderId = Size
@@ -7,8 +8,8 @@ pub type ReaderId = Size
 pub type Seating {
   pub readonly seats: Size,
   pub readonly peak: Size,
-  pub readonly holders: Map<ReaderId, Moment>,   // when each one's seat times out
-  deadlines: SortedMap<(Moment, ReaderId), ()>,  // the same, soonest first
+  pub readonly holders: Map<ReaderId, Instant>,   // when each one's seat times out
+  deadlines: SortedMap<(Instant, ReaderId), ()>,  // the same, soonest first
 }
   // Replayed occupancy never exceeds the seat count.
   claim @holders.size <= @peak <= @seats
@@ -24,7 +25,7 @@ pub fn Seating.new(seats: Size) -> Seating {
   Seating { seats, peak: 0, holders: Map(), deadlines: SortedMap.new() }
 }
 
-pub fn Seating.time_out(edit self, now: Moment) {
+pub fn Seating.time_out(edit self, now: Instant) {
   claim @seats == old @seats
 
   // Every seat that's due is freed, and no other.
@@ -44,7 +45,7 @@ pub fn Seating.time_out(edit self, now: Moment) {
 }
 
 // Gives the reader a seat until the deadline, if they have one or one is free.
-pub fn Seating.hold(edit self, reader: ReaderId, deadline: Moment) -> Answer {
+pub fn Seating.hold(edit self, reader: ReaderId, deadline: Instant) -> Answer {
   claim @seats == old @seats
   claim (result == :refused) == (old @holders.size == @seats and not (old @holders).has(reader))
   claim if result == :refused { not @holders.has(reader) } else { @holders.get(reader) == deadline }

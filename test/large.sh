@@ -1,6 +1,7 @@
 #!/bin/sh
 # Runs about a million events from one large, busy firm through the built program. The generator
-# acts as the publisher's server, and counts the lockouts for itself. DAYS may be up to 365.
+# acts as the publisher's server, and counts the lockouts for itself. It logs the timeouts of half
+# of the readers, after any other reader's event in that second. DAYS may be up to 365.
 set -eu
 
 printf 'firm,seats,timeout_minutes\nAcme,1000,30\n' > licenses.csv
@@ -17,8 +18,10 @@ BEGIN {
   srand(1)
   for (now = 0; now < days * 86400; now++) {
     earlier = asked[now % 1800]
-    if (earlier in seen && seen[earlier] == now - 1800) { delete seen[earlier]; held-- }
     reader = asked[now % 1800] = int(rand() * 1800)
+    is_due = earlier in seen && seen[earlier] == now - 1800
+    is_logged = is_due && earlier % 2 && earlier != reader
+    if (is_due && !is_logged) { delete seen[earlier]; held-- }
     if (reader in seen) {
       if (rand() < 0.2) { emit(reader, "sign_out"); delete seen[reader]; held-- }
       else { emit(reader, "page"); seen[reader] = now }
@@ -29,6 +32,7 @@ BEGIN {
       if (!(reader in refused) || now - refused[reader] > 600) lockouts++
       refused[reader] = now
     }
+    if (is_logged) { emit(earlier, "timeout"); delete seen[earlier]; held-- }
   }
   print lockouts, refusals > "truth"
 }' > log.csv
