@@ -1,7 +1,7 @@
 // These tests run the real main on a simulated machine.
 import server/scenarios { CommandResult, run_command, write_file }
 import ./events { Kind }
-import ./publisher { Person }
+import ./helpers { Person }
 
 const sample_licenses: Str = embed "../sample/licenses.csv"
 const sample_log: Str = embed "../sample/log.csv"

@@ -3,9 +3,8 @@
 // logic.
 import ./events { Event, Kind }
 import ./firms { Firm, License }
-import ./helpers { instant }
+import ./helpers { Person, instant }
 
-pub type Person = ann | bob | cy | di
 pub type Action = browse | leave | hit_glitch
 pub type Pause = Int where 0 <= it <= 12
 pub type FewSeats = Int where 1 <= it <= 3

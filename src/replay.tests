@@ -1,27 +1,18 @@
-import ./events { Event, Kind }
-import ./firms { Firm }
-import ./helpers { instant }
-import ./history { Thresholds }
-import ./publisher { FewSeats, Move, Person, serve }
+import ./helpers { Person, Row, firm_of }
+import ./history { Reader, Thresholds }
+import ./messy { Entry, SmallLicense, history_of, rows_of }
+import ./publisher { FewSeats, Move, serve }
 
 const thresholds = Thresholds { retry_gap: 10m, idle_after: 5m }
 
 // Replays a log that was made with one seat and a timeout of 30 minutes.
-fn replayed(rows: [(Int, Person, Kind)], seats: Size, timeout: Period) -> Outcome {
-  var firm = Firm { license: License { seats: 1, timeout: 30m }, readers: Map() }
-  for i, (at, person, kind) in rows {
-    firm.readers.get_or_insert(person.name, []).push(Event { at: instant(at, i + 1), kind })
-  }
-
+fn replayed(rows: [Row], seats: Size, timeout: Period) -> Outcome {
+  firm = firm_of(rows, License { seats: 1, timeout: 30m })
   run(History(firm, thresholds), License { seats, timeout })
 }
 
 test "either remedy frees a reader from an abandoned seat" {
-  rows: List<(Int, Person, Kind)> = [
-    (0, :ann, :sign_in),
-    (20, :bob, :refusal),
-    (21, :bob, :refusal),
-  ]
+  rows: List<Row> = [(0, :ann, :sign_in), (20, :bob, :refusal), (21, :bob, :refusal)]
   expect replayed(rows, 1, 30m) == Outcome { lockouts: 1, gave_up: 1, peak: 1 }
   expect replayed(rows, 2, 30m) == Outcome { peak: 2 }
   expect replayed(rows, 1, 20m) == Outcome { peak: 1 }
@@ -29,7 +20,7 @@ test "either remedy frees a reader from an abandoned seat" {
 }
 
 test "a shorter timeout can lock out a reader who had only paused" {
-  rows: List<(Int, Person, Kind)> = [
+  rows: List<Row> = [
     (0, :ann, :sign_in),
     (20, :bob, :refusal),
     (25, :ann, :page),
@@ -40,7 +31,7 @@ test "a shorter timeout can lock out a reader who had only paused" {
 }
 
 test "a reader who needn't wait finishes sooner" {
-  rows: List<(Int, Person, Kind)> = [
+  rows: List<Row> = [
     (0, :ann, :sign_in),
     (1, :bob, :refusal),
     (6, :cy, :refusal),
@@ -54,7 +45,7 @@ test "a reader who needn't wait finishes sooner" {
 
 test "a reader who gave up takes the new seat for a typical stay" {
   (arrival, lockouts) = each((58, 1), (59, 0))
-  rows: List<(Int, Person, Kind)> = [
+  rows: List<Row> = [
     (0, :ann, :sign_in),
     (2, :ann, :sign_out),
     (10, :ann, :sign_in),
@@ -72,20 +63,12 @@ test "a refusal while a seat was free isn't demand" {
 }
 
 test "a timeout that's logged on time keeps its place among the events at that time" {
-  before: List<(Int, Person, Kind)> = [
-    (0, :ann, :sign_in),
-    (30, :bob, :refusal),
-    (30, :ann, :timeout),
-  ]
+  before: List<Row> = [(0, :ann, :sign_in), (30, :bob, :refusal), (30, :ann, :timeout)]
   expect replayed(before, 1, 30m) == Outcome { lockouts: 1, gave_up: 1, peak: 1 }
   expect replayed(before, 2, 30m) == Outcome { peak: 2 }
   expect replayed(before, 1, 29m) == Outcome { peak: 1 }
 
-  after: List<(Int, Person, Kind)> = [
-    (0, :ann, :sign_in),
-    (30, :ann, :timeout),
-    (30, :bob, :sign_in),
-  ]
+  after: List<Row> = [(0, :ann, :sign_in), (30, :ann, :timeout), (30, :bob, :sign_in)]
   expect replayed(after, 1, 30m) == Outcome { peak: 1 }
 }
 
@@ -139,18 +122,30 @@ fn median_length(past: History, timeout: Duration) -> Duration {
   lengths.sorted()[lengths.size / 2]
 }
 
+// A seat that falls due just as a wish is made is still held if the log times it out on a later
+// line.
+data Hold { until: Moment, visit: Int }
+
+fn is_held(hold: Hold, holder: Reader, wish: Wish) -> Bool {
+  if hold.until != wish.at.time { return hold.until > wish.at.time }
+  holder.sessions.get(hold.visit) is some(session)
+    and session.ending == :timed_out
+    and session.end.time == hold.until
+    and session.end.line > wish.at.line
+}
+
 fn modeled(past: History, license: License) -> Outcome {
   var wishes = wishes_of(past), outcome = Outcome {}
-  var deadlines = Map<Int, Moment>(), last_answers = Map<(Int, Int), Bool>()
+  var holds = Map<Int, Hold>(), last_answers = Map<(Int, Int), Bool>()
   while wishes.find_min_by(wish => wish.at) is some(index) {
     wish = wishes.remove(index)
     now = wish.at.time
     visit = (wish.reader, wish.visit)
-    had_seat = deadlines.get(wish.reader) is some(deadline) and deadline > now
-    deadlines.retain((reader, until) => until > now and reader != wish.reader)
+    holds.retain((reader, hold) => is_held(hold, past.readers[reader], wish))
+    had_seat = holds.swap_remove(wish.reader) is not none
     if wish.want is :leave { continue }
 
-    gets_in = deadlines.size < license.seats
+    gets_in = holds.size < license.seats
     was_in = last_answers.put(visit, gets_in)
     if was_in == true and not had_seat { outcome.cut_offs += 1 }
     if not gets_in {
@@ -167,8 +162,8 @@ fn modeled(past: History, license: License) -> Outcome {
       license.timeout
     }
 
-    deadlines[wish.reader] = now + stay
-    outcome.peak = max(outcome.peak, deadlines.size)
+    holds[wish.reader] = Hold { until: now + stay, visit: wish.visit }
+    outcome.peak = max(outcome.peak, holds.size)
     wishes.retain(later => (later.reader, later.visit) != visit or later.want is not :retry(_))
     if wish.want is :retry(some(sign_in)) {
       for edit later in wishes {
@@ -187,8 +182,86 @@ test "under any license, a replay agrees with the slow model" (
   seats: FewSeats,
   new_seats: FewSeats,
   minutes: ShortTimeout,
+  logs_timeouts: Bool,
 ) {
-  past = History(serve(moves, seats, false).0, thresholds)
+  past = History(serve(moves, seats, logs_timeouts).0, thresholds)
   license = License { seats: new_seats, timeout: minutes * 1m }
   expect run(past, license) == modeled(past, license)
+}
+
+test "however messy the log, a replay agrees with the slow model" (
+  entries: List<Entry>,
+  licensed: SmallLicense,
+  proposed: SmallLicense,
+) {
+  past = history_of(rows_of(entries), licensed)
+  for license in [licensed.license(), proposed.license()] {
+    expect run(past, license) == modeled(past, license)
+  }
+}
+
+test "a replay uses the license's timeout, though the log's was early or late" {
+  late: List<Row> = [(0, :ann, :sign_in), (32, :bob, :refusal), (35, :ann, :timeout)]
+  expect replayed(late, 1, 30m) == Outcome { peak: 1 }
+  expect replayed(late, 1, 35m) == Outcome { lockouts: 1, gave_up: 1, peak: 1 }
+
+  early: List<Row> = [(0, :ann, :sign_in), (20, :ann, :timeout), (25, :bob, :sign_in)]
+  expect replayed(early, 1, 30m) == Outcome { lockouts: 1, gave_up: 1, peak: 1 }
+}
+
+test "a replay turns away the readers that the log let in over the seat count" {
+  rows: List<Row> = [
+    (0, :ann, :page),
+    (1, :bob, :page),
+    (2, :cy, :sign_in),
+    (3, :bob, :page),
+    (4, :ann, :sign_out),
+    (5, :bob, :page),
+  ]
+
+  expect replayed(rows, 1, 30m) == Outcome { lockouts: 2, gave_up: 1, peak: 1 }
+  expect replayed(rows, 3, 30m) == Outcome { peak: 3 }
+}
+
+// Gaps in the log don't count against it here.
+fn kept_to_license(past: History) -> Bool {
+  past.occupancy.held.peak() <= past.license.seats
+    and past.readers.all(reader => reader.sessions.all(session => {
+      session.ending != :timed_out
+        or session.end.time == session.last_request().time + past.license.timeout
+    }))
+}
+
+fn what_happened(past: History) -> Outcome {
+  all = past.readers.flat_map(reader => reader.lockouts)
+  gave_up = all.count(lockout => lockout.session is none)
+  Outcome { lockouts: all.size, gave_up, peak: past.occupancy.held.peak() }
+}
+
+fn any_entry() -> Entry {
+  Entry {
+    pause: each(0, 1),
+    person: each(:ann, :bob),
+    kind: each(:sign_in, :sign_out, :timeout, :refusal),
+  }
+}
+
+test "every short log that kept to the license replays as it happened" {
+  first = Entry { pause: 0, person: :ann, kind: :sign_in }
+  license = SmallLicense { seats: 1, minutes: 1 }
+  past = history_of(rows_of([first, any_entry(), any_entry(), any_entry()]), license)
+  if kept_to_license(past) { expect run(past, past.license) == what_happened(past) }
+}
+
+test "a messy log replays as it happened, once it keeps to the license" (
+  entries: List<Entry>,
+  license: SmallLicense,
+) {
+  var kept = List<Row>()
+  for row in rows_of(entries) {
+    if kept_to_license(history_of(kept + [row], license)) { kept.push(row) }
+  }
+
+  past = history_of(kept, license)
+  expect run(past, past.license) == what_happened(past)
 }
