@@ -19,6 +19,7 @@
 - Every licensed firm is reported, in the order of its name's bytes, even with no events. A logged firm with no license is an error, and so is a firm with two.
 - A license applies to the whole log. Seats and minutes of timeout run from 1 to a billion, which keeps the arithmetic exact.
 - A timeout that isn't logged comes before anything that's logged at the same time. A logged one keeps its row's place, and so does a replay's timeout that falls at the very time it was logged.
+- When a replay moves a session sooner, its steps come after whatever was logged at their new times.
 - A page request with no session starts one, and a sign-out or a timeout with no session is ignored. The report counts both under "Check the log".
 - If the log has more readers signed in than there are seats, the occupancy shows them all, with a warning. Only replays are held to the seat count.
 - A refusal while a seat was free doesn't split a run of retries.

@@ -9,6 +9,9 @@ pub Instant is Ordered
 // that's logged at that time.
 pub fn Instant.start_of(time: Moment) -> Instant { Instant { time, line: 0 } }
 
+// After everything that's logged at that time.
+pub fn Instant.end_of(time: Moment) -> Instant { Instant { time, line: Size.largest() } }
+
 // About 1,900 years, so that any logged time plus a few periods is still a Moment.
 pub const max_minutes = 1_000_000_000
 

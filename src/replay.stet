@@ -50,12 +50,21 @@ pub fn run(past: History, license: License) -> Outcome {
   Outcome { ..replay.outcome, peak: replay.seating.peak }
 }
 
-fn is_sooner(a: Cursor, b: Cursor) -> Bool { a.at < b.at }
+// Lines only order the events that were logged at one time. So a step that was moved up comes after
+// those that were moved less, wherever its row is in the file.
+fn is_sooner(a: Cursor, b: Cursor) -> Bool {
+  (a.at.time, a.head_start, a.at.line) < (b.at.time, b.head_start, b.at.line)
+}
+
+// The step's place among the timeouts, by the same rule.
+fn Cursor.now(self) -> Instant {
+  if @head_start == 0s { @at } else { Instant.end_of(@at.time) }
+}
 
 // Takes one step of a visit, and returns the next if there is one.
 fn Replay.step(edit self, visit: Visit, current: Cursor) -> Cursor? {
   var cursor = current
-  @seating.time_out(cursor.at)
+  @seating.time_out(cursor.now())
   if cursor.step == visit.asks.size {
     @seating.release(visit.reader)
     return none

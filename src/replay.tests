@@ -90,22 +90,24 @@ test "with a seat for everyone, nobody is locked out" (moves: List<Move>, seats:
 
 // A slow model of README.md's rules, which keeps every wish that's still to come in one list.
 type Want = retry(sign_in: Moment?) | browse | leave
-data Wish { at: Instant, reader: Int, visit: Int, want: Want }
+data Wish { time: Moment, logged: Instant, reader: Int, visit: Int, want: Want }
+
+fn Wish.new(logged: Instant, reader: Int, visit: Int, want: Want) -> Wish {
+  Wish { time: logged.time, logged, reader, visit, want }
+}
 
 fn wishes_of(past: History) -> List<Wish> {
   var wishes = List<Wish>()
   for reader, record in past.readers {
     for visit, session in record.sessions {
-      for at in session.requests { wishes.push(Wish { at, reader, visit, want: :browse }) }
-      if session.ending == :signed_out {
-        wishes.push(Wish { at: session.end, reader, visit, want: :leave })
-      }
+      for at in session.requests { wishes.push(Wish(at, reader, visit, :browse)) }
+      if session.ending == :signed_out { wishes.push(Wish(session.end, reader, visit, :leave)) }
     }
 
     for i, lockout in record.lockouts {
       visit = lockout.session else (record.sessions.size + i)
       want = Want.retry(lockout.session.map(index => record.sessions[index].requests[0].time))
-      for refusal in lockout.tries { wishes.push(Wish { at: refusal.at, reader, visit, want }) }
+      for refusal in lockout.tries { wishes.push(Wish(refusal.at, reader, visit, want)) }
     }
   }
 
@@ -122,24 +124,23 @@ fn median_length(past: History, timeout: Duration) -> Duration {
   lengths.sorted()[lengths.size / 2]
 }
 
-// A seat that falls due just as a wish is made is still held if the log times it out on a later
-// line.
 data Hold { until: Moment, visit: Int }
 
+// A seat that falls due just as a wish is made is still held if the log times it out after that.
 fn is_held(hold: Hold, holder: Reader, wish: Wish) -> Bool {
-  if hold.until != wish.at.time { return hold.until > wish.at.time }
+  if hold.until != wish.time { return hold.until > wish.time }
   holder.sessions.get(hold.visit) is some(session)
     and session.ending == :timed_out
     and session.end.time == hold.until
-    and session.end.line > wish.at.line
+    and session.end > wish.logged
 }
 
 fn modeled(past: History, license: License) -> Outcome {
   var wishes = wishes_of(past), outcome = Outcome {}
   var holds = Map<Int, Hold>(), last_answers = Map<(Int, Int), Bool>()
-  while wishes.find_min_by(wish => wish.at) is some(index) {
+  while wishes.find_min_by(wish => (wish.time, wish.logged)) is some(index) {
     wish = wishes.remove(index)
-    now = wish.at.time
+    now = wish.time
     visit = (wish.reader, wish.visit)
     holds.retain((reader, hold) => is_held(hold, past.readers[reader], wish))
     had_seat = holds.swap_remove(wish.reader) is not none
@@ -167,7 +168,7 @@ fn modeled(past: History, license: License) -> Outcome {
     wishes.retain(later => (later.reader, later.visit) != visit or later.want is not :retry(_))
     if wish.want is :retry(some(sign_in)) {
       for edit later in wishes {
-        if (later.reader, later.visit) == visit { later.at.time -= sign_in - now }
+        if (later.reader, later.visit) == visit { later.time -= sign_in - now }
       }
     }
   }
@@ -221,6 +222,51 @@ test "a replay turns away the readers that the log let in over the seat count" {
 
   expect replayed(rows, 1, 30m) == Outcome { lockouts: 2, gave_up: 1, peak: 1 }
   expect replayed(rows, 3, 30m) == Outcome { peak: 3 }
+}
+
+// Rows with the same time stay in the order that they happened.
+fn newest_first(rows: [Row]) -> List<Row> { rows.sorted_by(row => -row.0) }
+
+test "a step that's moved up comes after what's logged at its new time, in any file order" {
+  // With a second seat, bob gets in at 1, so his sign-out moves up to 5, where cy asks.
+  rows: List<Row> = [
+    (0, :ann, :sign_in),
+    (1, :bob, :refusal),
+    (5, :cy, :refusal),
+    (9, :ann, :sign_out),
+    (10, :bob, :sign_in),
+    (14, :bob, :sign_out),
+  ]
+
+  expect replayed(each(rows, newest_first(rows)), 2, 30m)
+    == Outcome { lockouts: 1, gave_up: 1, peak: 2 }
+}
+
+test "a step that's moved up comes after a timeout that's logged at its new time" {
+  // bob's page moves up from 22 to 13. He has been cut off by then, and needs ann's seat.
+  rows: List<Row> = [
+    (0, :ann, :sign_in),
+    (1, :bob, :refusal),
+    (2, :ann, :sign_out),
+    (7, :cy, :sign_in),
+    (8, :ann, :sign_in),
+    (10, :bob, :sign_in),
+    (10, :cy, :page),
+    (13, :ann, :timeout),
+    (22, :bob, :page),
+  ]
+
+  expect replayed(each(rows, newest_first(rows)), 2, 5m) == Outcome { cut_offs: 1, peak: 2 }
+}
+
+test "the order of rows with different times makes no difference" (
+  entries: List<Entry>,
+  licensed: SmallLicense,
+  proposed: SmallLicense,
+) {
+  rows = rows_of(entries)
+  expect run(history_of(newest_first(rows), licensed), proposed.license())
+    == run(history_of(rows, licensed), proposed.license())
 }
 
 // Gaps in the log don't count against it here.
