@@ -21,6 +21,7 @@
 - A timeout that isn't logged comes before anything that's logged at the same time. A logged one keeps its row's place, and so does a replay's timeout that falls at the very time it was logged.
 - When a replay moves a session sooner, its steps come after whatever was logged at their new times.
 - A page request with no session starts one, and a sign-out or a timeout with no session is ignored. The report counts both under "Check the log".
+- A sign-out after the license's timeout has no session to end, and nor has a timeout that's logged after that sign-out.
 - If the log has more readers signed in than there are seats, the occupancy shows them all, with a warning. Only replays are held to the seat count.
 - A refusal while a seat was free doesn't split a run of retries.
 - A `--timeout` that isn't shorter than a firm's is replayed anyway, and labeled as the same or longer.

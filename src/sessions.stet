@@ -60,6 +60,7 @@ pub fn rebuild(events: [Event], timeout: Period) -> Rebuilt {
 
   // The latest session counts as lapsed until an event says otherwise.
   var sessions = List<Session>(), missing_sign_ins = 0, stray_ends = 0
+  var is_signed_in = false  // no sign-out or timeout is logged since the last request
   for event in events {
     at = event.at
     match event.kind {
@@ -80,14 +81,16 @@ pub fn rebuild(events: [Event], timeout: Period) -> Rebuilt {
         stray_ends += 1
       }
       // Unlike a late sign-out, a late timeout shows that the server still held the seat.
-      :timeout => if edit sessions.last() is some(latest) and latest.ending == :lapsed {
+      :timeout => if is_signed_in and edit sessions.last() is some(latest) {
         latest.end = at
         latest.ending = :timed_out
       } else {
         stray_ends += 1
       }
-      :refusal => {}
+      :refusal => continue
     }
+
+    is_signed_in = event.kind is :sign_in | :page
   }
 
   Rebuilt { sessions, missing_sign_ins, stray_ends }

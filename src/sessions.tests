@@ -27,6 +27,11 @@ test "a sign-out after the timeout doesn't lengthen the session" {
   expect outline([(0, :sign_in), (each(30, 500), :sign_out)]) == [(0, 30, :lapsed)]
 }
 
+test "a late timeout doesn't hold a seat past its reader's sign-out" {
+  expect outline([(0, :sign_in), (40, :sign_out), (500, :timeout)]) == [(0, 30, :lapsed)]
+  expect outline([(0, :sign_in), (40, :refusal), (500, :timeout)]) == [(0, 500, :timed_out)]
+}
+
 test "signing in again keeps the same seat" {
   expect outline([(0, :sign_in), (10, :sign_in)]) == [(0, 40, :lapsed)]
 }
