@@ -20,5 +20,8 @@ pub type Period = Duration
 
 pub type Kind = sign_in | page | sign_out | timeout | refusal
 
+// RFC 3339 can't write this time, or a later one.
+const year_10000 = Moment.from_seconds(253_402_300_800)
+
 // One thing that happened to one reader.
-pub data Event { at: Instant, kind: Kind }
+pub data Event { at: Instant, kind: Kind } where at.time < year_10000

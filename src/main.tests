@@ -76,6 +76,10 @@ test "a mistake in the log is named with its line, and nothing is printed" with 
       "time: must be a date and time, such as 2026-01-02T03:04:05Z",
     ),
     (
+      "9999-12-31T23:59:59-01:00,Acme,ann,page",
+      "time: must be a date and time, such as 2026-01-02T03:04:05Z",
+    ),
+    (
       "2026-01-05T09:00:00Z,Acme,ann,login",
       "event: must be one of the allowed values (sign_in, page, sign_out, timeout, refusal)",
     ),
