@@ -1,7 +1,7 @@
 // Sorts one reader's refusals by their cause, and joins the repeated tries into lockouts.
 import ./coverage { Coverage }
 import ./events { Event, Instant, Period }
-import ./sessions { Session }
+import ./sessions { Session, follow_in_turn }
 
 pub type Cause =
   | full  // other readers held every seat
@@ -24,7 +24,25 @@ pub data Lockout {
 
 pub fn Lockout.start(self) -> Instant { @tries[0].at }
 
+pub spec fn sessions_begun(sessions: [Session], at: Instant) -> Int {
+  sessions.count(session => session.requests[0] < at)
+}
+
+// What the reader's own sessions, and the number of seats that were free, say of a refusal.
+pub spec fn is_classed(refusal: Refusal, sessions: [Session], free_seats: Int) -> Bool {
+  has_seat = any session in sessions { session.requests[0] < refusal.at < session.end }
+  refusal.next_session == sessions_begun(sessions, refusal.at) and match refusal.cause {
+    :seat_free => free_seats > 0
+    :own_seat => free_seats <= 0 and has_seat
+    :full => free_seats <= 0 and not has_seat
+  }
+}
+
 fn classify(at: Instant, sessions: [Session], held: Coverage, seats: Int) -> Refusal {
+  proved require follow_in_turn(sessions)
+  claim result.at == at
+  claim is_classed(result, sessions, seats - held.spans.count(span => span.start <= at < span.end))
+
   next_session = sessions.partition_point(session => session.start() < at)
   cause: Cause = if held.count_at(at) < seats {
     :seat_free
@@ -39,13 +57,15 @@ fn classify(at: Instant, sessions: [Session], held: Coverage, seats: Int) -> Ref
 
 // `events` and `sessions` are one reader's, in order, and `held` is the whole firm's.
 pub fn refusals(events: [Event], sessions: [Session], held: Coverage, seats: Int) -> List<Refusal> {
+  proved require follow_in_turn(sessions)
+
   // Each logged refusal is there once.
   claim result.map(refusal => refusal.at)
     == events.filter(event => event.kind == :refusal).map(event => event.at)
 
   claim every refusal in result {
-    (refusal.cause == :seat_free)
-      == (held.spans.count(span => span.start <= refusal.at < span.end) < seats)
+    taken = held.spans.count(span => span.start <= refusal.at < span.end)
+    is_classed(refusal, sessions, seats - taken)
   }
 
   events
