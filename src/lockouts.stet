@@ -74,10 +74,34 @@ pub fn refusals(events: [Event], sessions: [Session], held: Coverage, seats: Int
 }
 
 // Whether the reader stopped trying after this refusal: for good, for a while or by getting in.
-spec fn stops_after(refusals: [Refusal], i: Int, retry_gap: Duration) -> Bool {
+spec fn stops_after(refusals: [Refusal], sessions: [Session], i: Int, retry_gap: Duration) -> Bool {
   not (0 <= i < refusals.size - 1)
     or refusals[i + 1].at.time - refusals[i].at.time > retry_gap
-    or refusals[i + 1].next_session != refusals[i].next_session
+    or sessions_begun(sessions, refusals[i + 1].at) != sessions_begun(sessions, refusals[i].at)
+}
+
+// Whether a full house refused the reader before this, and they've kept trying since.
+spec fn is_waiting(refusals: [Refusal], sessions: [Session], i: Int, retry_gap: Duration) -> Bool {
+  0 < i <= refusals.size
+    and not stops_after(refusals, sessions, i - 1, retry_gap)
+    and (refusals[i - 1].cause == :full or is_waiting(refusals, sessions, i - 1, retry_gap))
+}
+
+// The refusals by a full house, among the first `count`, that aren't retries of an earlier one.
+pub spec fn first_tries(
+  refusals: [Refusal],
+  sessions: [Session],
+  count: Int,
+  retry_gap: Duration,
+) -> [Refusal] {
+  if not (0 < count <= refusals.size) { return [] }
+  i = count - 1
+  earlier = first_tries(refusals, sessions, i, retry_gap)
+  if refusals[i].cause == :full and not is_waiting(refusals, sessions, i, retry_gap) {
+    earlier + [refusals[i]]
+  } else {
+    earlier
+  }
 }
 
 fn is_retry(earlier: Refusal, later: Refusal, retry_gap: Period) -> Bool {
@@ -92,18 +116,49 @@ fn session_soon_after(refusal: Refusal, sessions: [Session], retry_gap: Period) 
 // A refusal with another cause isn't one of a lockout's tries. It does show that the reader was
 // still trying, so it keeps the tries on either side of it together.
 pub fn join(refusals: [Refusal], sessions: [Session], retry_gap: Period) -> List<Lockout> {
+  proved require every refusal in refusals {
+    refusal.next_session == sessions_begun(sessions, refusal.at)
+  }
+
   // The lockouts' tries are the refusals by a full house, each one once, and no others.
   claim result.flat_map(lockout => lockout.tries)
     == refusals.filter(refusal => refusal.cause == :full)
 
   // Retrying never inflates the need: each run of quick retries makes one lockout at most.
-  claim result.size <= range_list(0, refusals.size).count(i => stops_after(refusals, i, retry_gap))
+  claim result.size
+    <= range_list(0, refusals.size).count(i => stops_after(refusals, sessions, i, retry_gap))
+
+  // A lockout begins at each of those refusals that isn't a retry, and nowhere else.
+  claim result.map(lockout => lockout.tries[0])
+    == first_tries(refusals, sessions, refusals.size, retry_gap)
+
+  // Separate needs aren't hidden: the reader never got in between two tries of one lockout.
+  claim every lockout in result, refusal in lockout.tries {
+    sessions_begun(sessions, refusal.at) == sessions_begun(sessions, lockout.tries[0].at)
+  }
+
+  // Ten quick retries, or any other number, are exactly one lockout.
+  claim if refusals.any(refusal => refusal.cause == :full)
+      and every i in 0..refusals.size - 1 { not stops_after(refusals, sessions, i, retry_gap) } {
+    result.size == 1
+  }
 
   var lockouts = List<Lockout>(), tries = List<Refusal>()
   for i, refusal in refusals {
     invariant lockouts.flat_map(lockout => lockout.tries) + tries
       == refusals[..i].filter(earlier => earlier.cause == :full)
-    invariant lockouts.size <= range_list(0, i).count(k => stops_after(refusals, k, retry_gap))
+    invariant lockouts.size
+      <= range_list(0, i).count(k => stops_after(refusals, sessions, k, retry_gap))
+    invariant (tries.size > 0) == is_waiting(refusals, sessions, i, retry_gap)
+    invariant lockouts.map(lockout => lockout.tries[0]) + tries.first_items(1)
+      == first_tries(refusals, sessions, i, retry_gap)
+    invariant every earlier in tries {
+      i < refusals.size and earlier.next_session == refusals[i].next_session
+    }
+
+    invariant every earlier in tries {
+      earlier.next_session == sessions_begun(sessions, earlier.at)
+    }
 
     if refusal.cause == :full { tries.push(refusal) }
     is_last_try = i + 1 == refusals.size or not is_retry(refusal, refusals[i + 1], retry_gap)
