@@ -28,6 +28,13 @@ pub spec fn sessions_begun(sessions: [Session], at: Instant) -> Int {
   sessions.count(session => session.requests[0] < at)
 }
 
+proof fn begun_come_first(sessions: [Session], at: Instant) {
+  require follow_in_turn(sessions)
+  claim every i, session in sessions {
+    (session.requests[0] < at) == (i < sessions_begun(sessions, at))
+  }
+}
+
 // What the reader's own sessions, and the number of seats that were free, say of a refusal.
 pub spec fn is_classed(refusal: Refusal, sessions: [Session], free_seats: Int) -> Bool {
   has_seat = any session in sessions { session.requests[0] < refusal.at < session.end }
@@ -104,11 +111,33 @@ pub spec fn first_tries(
   }
 }
 
+// Whether a lockout ends at this refusal, with no session of the reader's soon after it.
+spec fn gives_up_after(
+  refusals: [Refusal],
+  sessions: [Session],
+  i: Int,
+  retry_gap: Duration,
+) -> Bool {
+  refusal = refusals.get(i) else return false
+  (refusal.cause == :full or is_waiting(refusals, sessions, i, retry_gap))
+    and stops_after(refusals, sessions, i, retry_gap)
+    and every session in sessions {
+      session.requests[0] < refusal.at or session.requests[0].time - refusal.at.time > retry_gap
+    }
+}
+
 fn is_retry(earlier: Refusal, later: Refusal, retry_gap: Period) -> Bool {
   later.next_session == earlier.next_session and later.at.time - earlier.at.time <= retry_gap
 }
 
 fn session_soon_after(refusal: Refusal, sessions: [Session], retry_gap: Period) -> Size? {
+  proved require follow_in_turn(sessions),
+    refusal.next_session == sessions_begun(sessions, refusal.at)
+  claim (result is none) == every session in sessions {
+    session.requests[0] < refusal.at or session.requests[0].time - refusal.at.time > retry_gap
+  }
+
+  proof begun_come_first(sessions, refusal.at)
   session = try sessions.get(refusal.next_session)
   if session.start().time - refusal.at.time <= retry_gap { refusal.next_session } else { none }
 }
@@ -116,6 +145,7 @@ fn session_soon_after(refusal: Refusal, sessions: [Session], retry_gap: Period) 
 // A refusal with another cause isn't one of a lockout's tries. It does show that the reader was
 // still trying, so it keeps the tries on either side of it together.
 pub fn join(refusals: [Refusal], sessions: [Session], retry_gap: Period) -> List<Lockout> {
+  proved require follow_in_turn(sessions)
   proved require every refusal in refusals {
     refusal.next_session == sessions_begun(sessions, refusal.at)
   }
@@ -143,12 +173,25 @@ pub fn join(refusals: [Refusal], sessions: [Session], retry_gap: Period) -> List
     result.size == 1
   }
 
+  // A reader is said to have given up exactly when they didn't get in soon after their last try.
+  claim result.count(lockout => lockout.session is none)
+    == range_list(0, refusals.size).count(i => gives_up_after(refusals, sessions, i, retry_gap))
+
+  // Any other wait is ended by the reader's next session.
+  claim every lockout in result {
+    if lockout.session is some(index) {
+      index < sessions.size and index == sessions_begun(sessions, lockout.tries[0].at)
+    }
+  }
+
   var lockouts = List<Lockout>(), tries = List<Refusal>()
   for i, refusal in refusals {
     invariant lockouts.flat_map(lockout => lockout.tries) + tries
       == refusals[..i].filter(earlier => earlier.cause == :full)
     invariant lockouts.size
       <= range_list(0, i).count(k => stops_after(refusals, sessions, k, retry_gap))
+    invariant lockouts.count(lockout => lockout.session is none)
+      == range_list(0, i).count(k => gives_up_after(refusals, sessions, k, retry_gap))
     invariant (tries.size > 0) == is_waiting(refusals, sessions, i, retry_gap)
     invariant lockouts.map(lockout => lockout.tries[0]) + tries.first_items(1)
       == first_tries(refusals, sessions, i, retry_gap)
