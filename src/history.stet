@@ -1,9 +1,10 @@
 // What really happened at one firm, as rebuilt from its log.
-import ./events { Period }
+import ./coverage { Coverage }
+import ./events { Event, Instant, Period }
 import ./firms { Firm, License }
-import ./lockouts { Cause, Lockout, Refusal }
+import ./lockouts { Cause, Lockout, Refusal, first_tries, is_classed }
 import ./occupancy { Occupancy }
-import ./sessions { Session }
+import ./sessions { Session, follow_in_turn, lapses_on_time }
 
 pub data Thresholds { retry_gap: Period, idle_after: Period }
 
@@ -22,10 +23,82 @@ pub data History {
   stray_ends: Int,
 }
 
+spec fn seats_held(readers: [Reader], at: Instant) -> Int {
+  readers
+    .flat_map(reader => reader.sessions)
+    .count(session => session.requests[0] <= at < session.end)
+}
+
+spec fn logged_refusals(log: [Event]) -> Int { log.count(event => event.kind == :refusal) }
+
+spec fn is_rebuilt(own: [Session], timeout: Duration) -> Bool {
+  opaque
+  follow_in_turn(own) and every session in own { lapses_on_time(session, timeout) }
+}
+
+// Each refusal has its true cause. The lockouts hold those by a full house, split by the retry gap.
+spec fn is_judged(reader: Reader, held: Coverage, seats: Int, retry_gap: Duration) -> Bool {
+  opaque
+  are_classed = every refusal in reader.refusals {
+    taken = held.spans.count(span => span.start <= refusal.at < span.end)
+    is_classed(refusal, reader.sessions, seats - taken)
+  }
+
+  are_classed
+    and reader.lockouts.flat_map(lockout => lockout.tries)
+      == reader.refusals.filter(refusal => refusal.cause == :full)
+    and reader.lockouts.map(lockout => lockout.tries[0])
+      == first_tries(reader.refusals, reader.sessions, reader.refusals.size, retry_gap)
+}
+
+fn Reader.judge(edit self, log: [Event], held: Coverage, seats: Size, retry_gap: Period) {
+  proved require follow_in_turn(@sessions)
+  claim @name == old @name and identical(@sessions, old @sessions)
+  claim @refusals.size == logged_refusals(log)
+  claim is_judged(self, held, seats, retry_gap)
+
+  @refusals = lockouts.refusals(log, @sessions, held, seats)
+  @lockouts = lockouts.join(@refusals, @sessions, retry_gap)
+}
+
 pub fn History.new(take firm: Firm, thresholds: Thresholds) -> History {
+  claim result.license == old firm.license
+  claim result.readers.map(reader => reader.name) == (old firm.readers).keys()
+
+  // Sessions lapse at this firm's own timeout, and all of them count toward its occupancy.
+  claim every reader in result.readers { is_rebuilt(reader.sessions, result.license.timeout) }
+  claim every at: Instant {
+    result.occupancy.held.spans.count(span => span.start <= at < span.end)
+      == seats_held(result.readers, at)
+  }
+
+  // No refusal in the log is lost or counted twice, whatever the order of its rows.
+  claim every reader in result.readers {
+    (old firm.readers).get(reader.name) is some(log)
+      and reader.refusals.size == logged_refusals(log)
+  }
+
+  // Each is judged by that occupancy, this firm's seats and the chosen retry gap.
+  claim every reader in result.readers {
+    is_judged(reader, result.occupancy.held, result.license.seats, thresholds.retry_gap)
+  }
+
+  // Nobody is counted as locked out at a time when they could have had a seat.
+  claim every reader in result.readers, lockout in reader.lockouts, refusal in lockout.tries {
+    seats_held(result.readers, refusal.at) >= result.license.seats
+  } by {
+    tries_found_no_seat(reader, result.occupancy.held, result.license.seats, thresholds.retry_gap)
+  }
+
   license = firm.license
   var readers = List<Reader>(), missing_sign_ins = 0, stray_ends = 0
   for name, edit log in firm.readers {
+    invariant every reader in readers { is_rebuilt(reader.sessions, license.timeout) }
+    invariant every key, logged in firm.readers {
+      (old firm.readers).get(key) is some(given)
+        and logged_refusals(logged) == logged_refusals(given)
+    }
+
     log.sort_by(event => event.at)
     rebuilt = sessions.rebuild(log, license.timeout)
     missing_sign_ins += rebuilt.missing_sign_ins
@@ -35,13 +108,35 @@ pub fn History.new(take firm: Firm, thresholds: Thresholds) -> History {
 
   // A refusal can only be judged once everyone's sessions are known.
   seats = Occupancy(readers.flat_map(reader => reader.sessions), thresholds.idle_after)
-  for edit reader in readers {
+  spec unjudged = readers
+  for i, edit reader in readers {
+    invariant readers.size == unjudged.size
+    invariant every k in 0..readers.size {
+      readers[k].name == unjudged[k].name and identical(readers[k].sessions, unjudged[k].sessions)
+    }
+
+    invariant every k in 0..i {
+      is_judged(readers[k], seats.held, license.seats, thresholds.retry_gap)
+    }
+
+    invariant every k in 0..i {
+      firm.readers.get(readers[k].name) is some(logged)
+        and readers[k].refusals.size == logged_refusals(logged)
+    }
+
     log = firm.readers.get(reader.name) else panic("every reader came from the firm")
-    reader.refusals = lockouts.refusals(log, reader.sessions, seats.held, license.seats)
-    reader.lockouts = lockouts.join(reader.refusals, reader.sessions, thresholds.retry_gap)
+    reader.judge(log, seats.held, license.seats, thresholds.retry_gap)
   }
 
+  proof flat_map_same(readers, reader => reader.sessions, unjudged, reader => reader.sessions)
   History { license, readers, occupancy: seats, missing_sign_ins, stray_ends }
+}
+
+proof fn tries_found_no_seat(reader: Reader, held: Coverage, seats: Int, retry_gap: Duration) {
+  require is_judged(reader, held, seats, retry_gap)
+  claim every lockout in reader.lockouts, refusal in lockout.tries {
+    held.spans.count(span => span.start <= refusal.at < span.end) >= seats
+  }
 }
 
 pub fn History.count_refusals(self, cause: Cause) -> Int {

@@ -26,7 +26,7 @@ pub data Rebuilt {
   stray_ends: Int,        // sign-outs and timeouts that had no session to end
 }
 
-spec fn lapses_on_time(session: Session, timeout: Duration) -> Bool {
+pub spec fn lapses_on_time(session: Session, timeout: Duration) -> Bool {
   if session.ending == :lapsed {
     session.end.time == session.requests[session.requests.size - 1].time + timeout
       and session.end.line == 0
