@@ -3,7 +3,7 @@ import ./demand { Visit }
 import ./events { Instant, Period }
 import ./firms { License }
 import ./history { History }
-import ./seating { Seating }
+import ./seating { ReaderId, Seating }
 
 pub data Outcome {
   lockouts: Int = 0,
@@ -34,6 +34,9 @@ pub fn run(past: History, license: License) -> Outcome {
   // Replayed occupancy never exceeds the seat count.
   claim result.peak <= license.seats
 
+  // A license that never fills up locks nobody out.
+  claim if result.lockouts > 0 { result.peak == license.seats }
+
   visits = demand.visits(past)
   var replay = Replay {
     seating: Seating(license.seats),
@@ -44,6 +47,9 @@ pub fn run(past: History, license: License) -> Outcome {
   arrivals = List.filled_by(visits.size, i => Cursor { at: visits[i].asks[0], visit: i })
   var pending = Heap.of(arrivals, is_sooner)
   while pending.pop(is_sooner) is some(cursor) {
+    invariant replay.seating.seats == license.seats
+    invariant if replay.outcome.lockouts > 0 { replay.seating.peak == license.seats }
+
     if replay.step(visits[cursor.visit], cursor) is some(next) { pending.push(next, is_sooner) }
   }
 
@@ -61,8 +67,20 @@ fn Cursor.now(self) -> Instant {
   if @head_start == 0s { @at } else { Instant.end_of(@at.time) }
 }
 
+spec fn is_full_without(seating: Seating, reader: ReaderId, now: Instant) -> Bool {
+  seating.holders.size == seating.seats
+    and every holder, deadline in seating.holders { holder != reader and deadline > now }
+}
+
 // Takes one step of a visit, and returns the next if there is one.
 fn Replay.step(edit self, visit: Visit, current: Cursor) -> Cursor? {
+  // A reader is turned away only if others hold every seat, and none of those is due to time out.
+  claim if @outcome.lockouts > old @outcome.lockouts
+      or @outcome.gave_up > old @outcome.gave_up
+      or (result is some(next) and next.status == :locked_out) {
+    is_full_without(@seating, visit.reader, current.now())
+  }
+
   var cursor = current
   @seating.time_out(cursor.now())
   if cursor.step == visit.asks.size {

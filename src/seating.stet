@@ -48,6 +48,7 @@ pub fn Seating.time_out(edit self, now: Instant) {
 pub fn Seating.hold(edit self, reader: ReaderId, deadline: Instant) -> Answer {
   claim @seats == old @seats
   claim (result == :refused) == (old @holders.size == @seats and not (old @holders).has(reader))
+  claim (result == :still_seated) == (old @holders).has(reader)
   claim if result == :refused { not @holders.has(reader) } else { @holders.get(reader) == deadline }
 
   // Nobody is pushed out to make room.
@@ -65,5 +66,13 @@ pub fn Seating.hold(edit self, reader: ReaderId, deadline: Instant) -> Answer {
 }
 
 pub fn Seating.release(edit self, reader: ReaderId) {
+  claim @seats == old @seats and @peak == old @peak
+
+  // The reader's seat is freed, and no other.
+  claim not @holders.has(reader)
+  claim every other: ReaderId {
+    other == reader or @holders.get(other) == (old @holders).get(other)
+  }
+
   if @holders.swap_remove(reader) is some(deadline) { _ = @deadlines.remove((deadline, reader)) }
 }
