@@ -1,7 +1,8 @@
 // These tests run the real main on a simulated machine.
 import server/scenarios { CommandResult, run_command, write_file }
-import ./events { Kind }
+import ./events { Instant, Kind }
 import ./helpers { Person }
+import ./publisher { FewSeats, Move, Truth, serve, timeout_minutes }
 
 const sample_licenses: Str = embed "../sample/licenses.csv"
 const sample_log: Str = embed "../sample/log.csv"
@@ -238,5 +239,47 @@ test "any well-formed log gets a report, however little sense it makes" (
     .join("")
   with_tool(() => {
     expect printed("acme --details --timeline", header + log).has("Replay")
+  })
+}
+
+// A firm's rows, newest first, except that those with the same time keep their order.
+fn exported(name: Str, firm: Firm) -> Text {
+  var rows = List<(Instant, Text)>()
+  for reader, log in firm.readers {
+    for event in log {
+      rows.push((event.at, "{event.at.time},{name},{reader},{event.kind.name}\n"))
+    }
+  }
+
+  rows.sorted_by(((at, _)) => (-at.time.seconds(), at.line)).map(row => row.1).join("")
+}
+
+fn expect_truth(lines: [Text], seats: FewSeats, truth: Truth) {
+  tries = truth.full_refusals.with_noun("refusal", "refusals")
+  expect lines.has("Most seats held at once {truth.peak}")
+  expect lines.has("Lockouts {truth.lockouts} (from {tries})")
+  expect lines.has("where the reader gave up {truth.gave_up}")
+  expect lines.has("Refusals while a seat was free {truth.free_refusals}")
+  expect lines.has("Refusals of a reader who had a seat {truth.own_seat_refusals}")
+  expect lines.has(
+    "As licensed {seats} {timeout_minutes}m {truth.lockouts} {truth.gave_up} 0 {truth.peak}"
+  )
+  expect not lines.has("Check the log")
+}
+
+test "each firm's report prints what its server saw, though their readers share names" (
+  first: (List<Move>, FewSeats),
+  second: (List<Move>, FewSeats),
+) with scenarios {
+  (acme, acme_truth) = serve(first.0, first.1, logs_timeouts: true)
+  (birch, birch_truth) = serve(second.0, second.1, logs_timeouts: false)
+  licenses = "Birch,{second.1},{timeout_minutes}\nAcme,{first.1},{timeout_minutes}\n"
+  with_tool(() => {
+    write_file("both", "firm,seats,timeout_minutes\n" + licenses)
+    lines = printed("both", header + exported("Birch", birch) + exported("Acme", acme))
+    split =
+      lines.find_where(line => line.starts_with("Birch:")) else panic("every firm is reported")
+    expect_truth(lines[..split], first.1, acme_truth)
+    expect_truth(lines[split..], second.1, birch_truth)
   })
 }
