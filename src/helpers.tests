@@ -24,3 +24,8 @@ pub fn firm_of(rows: [Row], license: License) -> Firm {
 
   firm
 }
+
+// The lines of a report, without the spaces that align them.
+pub fn plain_lines(text: Str) -> List<Text> {
+  text.lines().map(line => line.words().list().join(" "))
+}

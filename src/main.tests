@@ -1,7 +1,7 @@
 // These tests run the real main on a simulated machine.
 import server/scenarios { CommandResult, run_command, write_file }
 import ./events { Instant, Kind }
-import ./helpers { Person }
+import ./helpers { Person, plain_lines }
 import ./publisher { FewSeats, Move, Truth, serve, timeout_minutes }
 
 const sample_licenses: Str = embed "../sample/licenses.csv"
@@ -28,7 +28,7 @@ fn error_result(exit_code: u8, message: Str) -> CommandResult {
 fn printed(arguments: Str, log: Str = "") -> List<Text> {
   ran = run_command(arguments, input: log)
   expect (ran.exit_code, ran.stderr) == (0, "")
-  ran.stdout.lines().map(line => line.words().list().join(" "))
+  plain_lines(ran.stdout)
 }
 
 test "the sample gives its report, from a file or standard input" with scenarios {
@@ -171,6 +171,9 @@ test "a log that doesn't fit the license comes with warnings" with scenarios {
     expect lines.has("Timeouts logged early or late: 2, by up to 4m")
     expect lines.has("More readers were signed in than there are seats, for 16m")
     expect lines.has("As licensed 1 30m 1 1 0 1")
+
+    // The changes are weighed against that replay, and not against the log, which has no lockouts.
+    expect lines.last() == "Adding seats leaves the fewest lockouts."
   })
 }
 
