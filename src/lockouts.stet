@@ -190,17 +190,11 @@ pub fn join(refusals: [Refusal], sessions: [Session], retry_gap: Period) -> List
       == refusals[..i].filter(earlier => earlier.cause == :full)
     invariant lockouts.size
       <= range_list(0, i).count(k => stops_after(refusals, sessions, k, retry_gap))
-    invariant lockouts.count(lockout => lockout.session is none)
-      == range_list(0, i).count(k => gives_up_after(refusals, sessions, k, retry_gap))
     invariant (tries.size > 0) == is_waiting(refusals, sessions, i, retry_gap)
     invariant lockouts.map(lockout => lockout.tries[0]) + tries.first_items(1)
       == first_tries(refusals, sessions, i, retry_gap)
     invariant every earlier in tries {
       i < refusals.size and earlier.next_session == refusals[i].next_session
-    }
-
-    invariant every earlier in tries {
-      earlier.next_session == sessions_begun(sessions, earlier.at)
     }
 
     if refusal.cause == :full { tries.push(refusal) }

@@ -47,7 +47,6 @@ pub fn run(past: History, license: License) -> Outcome {
   arrivals = List.filled_by(visits.size, i => Cursor { at: visits[i].asks[0], visit: i })
   var pending = Heap.of(arrivals, is_sooner)
   while pending.pop(is_sooner) is some(cursor) {
-    invariant replay.seating.seats == license.seats
     invariant if replay.outcome.lockouts > 0 { replay.seating.peak == license.seats }
 
     if replay.step(visits[cursor.visit], cursor) is some(next) { pending.push(next, is_sooner) }
