@@ -58,7 +58,8 @@ pub fn run(past: History, license: License) -> Outcome {
 // Lines only order the events that were logged at one time. So a step that was moved up comes after
 // those that were moved less, wherever its row is in the file.
 fn is_sooner(a: Cursor, b: Cursor) -> Bool {
-  (a.at.time, a.head_start, a.at.line) < (b.at.time, b.head_start, b.at.line)
+  if a.at.time != b.at.time { return a.at.time < b.at.time }
+  (a.head_start, a.at.line) < (b.head_start, b.at.line)
 }
 
 // The step's place among the timeouts, by the same rule.
