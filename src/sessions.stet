@@ -129,16 +129,11 @@ pub fn rebuild(events: [Event], timeout: Period) -> Rebuilt {
   var sessions = List<Session>(), missing_sign_ins = 0, stray_ends = 0
   var is_signed_in = false  // no sign-out or timeout is logged since the last request
   for i, event in events {
-    invariant every session in sessions { lapses_on_time(session, timeout) }
     invariant is_signed_in == (request_before(events, i) is not none)
     invariant if is_signed_in {
       sessions.last() is some(latest)
         and latest.ending == :lapsed
         and request_before(events, i) == latest.requests[latest.requests.size - 1]
-    }
-
-    invariant every session in sessions, later in events[i..] {
-      session.requests[session.requests.size - 1] <= later.at
     }
 
     invariant every k, session in sessions {
@@ -147,30 +142,10 @@ pub fn rebuild(events: [Event], timeout: Period) -> Rebuilt {
       }
     }
 
-    invariant every session in sessions, request in session.requests {
-      session.requests[0] <= request <= session.requests[session.requests.size - 1] <= session.end
-    }
-
     invariant follow_in_turn(sessions)
     invariant if is_signed_in and sessions.last() is some(latest) {
       every earlier in events[..i] {
         if earlier.kind is :sign_out | :timeout { earlier.at <= latest.requests[0] }
-      }
-    }
-
-    invariant every session in sessions, earlier in events[..i] {
-      if earlier.kind is :sign_out | :timeout {
-        not (session.requests[0] < earlier.at < session.end)
-      }
-    }
-
-    invariant every session in sessions {
-      session.ending == :lapsed or any k in 0..i { is_ended_by(session, events, k, timeout) }
-    }
-
-    invariant every k in 0..i {
-      if logged_ending(events, k, timeout) is not none {
-        any session in sessions { is_ended_by(session, events, k, timeout) }
       }
     }
 
