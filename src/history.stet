@@ -2,7 +2,7 @@
 import ./coverage { Coverage }
 import ./events { Event, Instant, Period }
 import ./firms { Firm, License }
-import ./lockouts { Cause, Lockout, Refusal, first_tries, is_classed }
+import ./lockouts { Cause, Lockout, Refusal, first_tries, gives_up_after, is_classed }
 import ./occupancy { Occupancy }
 import ./sessions { Session, follow_in_turn, lapses_on_time }
 
@@ -49,6 +49,9 @@ spec fn is_judged(reader: Reader, held: Coverage, seats: Int, retry_gap: Duratio
       == reader.refusals.filter(refusal => refusal.cause == :full)
     and reader.lockouts.map(lockout => lockout.tries[0])
       == first_tries(reader.refusals, reader.sessions, reader.refusals.size, retry_gap)
+    and reader.lockouts.count(lockout => lockout.session is none)
+      == range_list(0, reader.refusals.size)
+        .count(i => gives_up_after(reader.refusals, reader.sessions, i, retry_gap))
 }
 
 fn Reader.judge(edit self, log: [Event], held: Coverage, seats: Size, retry_gap: Period) {

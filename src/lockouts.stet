@@ -112,7 +112,7 @@ pub spec fn first_tries(
 }
 
 // Whether a lockout ends at this refusal, with no session of the reader's soon after it.
-spec fn gives_up_after(
+pub spec fn gives_up_after(
   refusals: [Refusal],
   sessions: [Session],
   i: Int,
