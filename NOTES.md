@@ -1,7 +1,8 @@
 # Notes
 
 ## Open questions
-- **Which timeout counts when the log and the license disagree?** A logged timeout is believed, early or late, since it says when the seat really came back. The report says how many were off, and by how much. Replays use the license's timeout.
+- **Which timeout counts when the log and the license disagree?** A logged timeout is believed, early or late, since it says when the seat really came back. The report says how many were off, and by how much. Replays use the license's timeout, so after late timeouts "As licensed" can have fewer lockouts than the log, and can even say that there are none to prevent.
+- **Does a sign-out after the license's timeout show that the seat was still held?** It's taken not to, though a late timeout does. A timeout that's logged after such a sign-out is ignored too, since nobody holds a seat once they've signed out.
 - **Does a reader on two devices take two seats?** The spec counts readers, so no. A reader who is refused by a full house while holding one of its seats isn't counted as locked out, and is reported separately.
 - **How quick is a quick retry, and when is a seat idle?** Within 10 minutes of the last try, and from 5 minutes after the last request. Both are options.
 - **How long would a reader who gave up have stayed?** The log can't say. A replay gives them the firm's median visit.
@@ -12,7 +13,8 @@
 3. A replay never seats more readers than there are seats, and turns nobody away while one is free.
 4. A refusal while a seat was free is reported separately, and never counts toward a lockout.
 5. No refusal is lost or counted twice.
-6. If the log kept to the license, replaying it with nothing changed gives the lockouts that really happened.
+6. If the log kept to the license, replaying it with nothing changed gives the lockouts that really happened. It kept to the license if each logged timeout was on time, and it never had more readers signed in than seats.
+7. The order of rows with different times makes no difference to the report.
 
 ## Other rules
 - Names are compared exactly, apart from spaces around them. The same reader name at two firms is two readers.
@@ -21,7 +23,7 @@
 - A timeout that isn't logged comes before anything that's logged at the same time. A logged one keeps its row's place, and so does a replay's timeout that falls at the very time it was logged.
 - When a replay moves a session sooner, its steps come after whatever was logged at their new times.
 - A page request with no session starts one, and a sign-out or a timeout with no session is ignored. The report counts both under "Check the log".
-- A sign-out after the license's timeout has no session to end, and nor has a timeout that's logged after that sign-out.
+- A sign-out at or after the license's timeout has no session to end, and nor has a timeout that's logged after that sign-out.
 - If the log has more readers signed in than there are seats, the occupancy shows them all, with a warning. Only replays are held to the seat count.
 - A refusal while a seat was free doesn't split a run of retries.
 - A `--timeout` that isn't shorter than a firm's is replayed anyway, and labeled as the same or longer.

@@ -46,12 +46,21 @@ A replay is an estimate, since no log shows people who had stopped trying, or ho
 
 ## What's proved, and what's tested
 
-Proved, for every input:
+Proved, for every log, however little it keeps to the license:
 
-- Every session ends at a logged sign-out or timeout, or else exactly one idle timeout after its last request. Matching a logged end to its session is only tested.
-- The seats held at an instant are the sessions that have begun and not ended. A refusal is classed as "while a seat was free" exactly when they're fewer than the seats.
-- Each of a reader's refusals is classed once. The lockouts hold each one classed as "others held every seat" once, and no other. Noticing that the reader held one of the seats is only tested.
-- A reader has no more lockouts than runs of quick retries, so ten quick retries make one. That separate runs stay separate is only tested.
-- Replayed occupancy never exceeds the seat count. The replay's seating refuses a reader only when others hold every seat, pushes nobody out to make room, and times out exactly the seats that are due.
+- **Sessions.** If the next thing logged for a reader after a request, apart from refusals, is a timeout or a sign-out that's in time, their session ends there. Every other session ends exactly one idle timeout after its last request. No session runs past its reader's sign-out or timeout, or overlaps their next, and each request is in one session.
+- **Occupancy.** The seats held at an instant are the sessions, of all the firm's readers, that have begun and not ended.
+- **Refusals.** Each of a reader's refusals is classed once. It's "while a seat was free" exactly when fewer seats were held than the firm has. Otherwise it's classed by whether the reader held one of them.
+- **Lockouts.** They hold each refusal for which others held every seat once, and no other. One begins at each such refusal that isn't a retry, and nowhere else. So ten quick retries make exactly one, and a longer gap or getting in separates two. The count of those who gave up is exact, given the retry gap.
+- **Replays.** Occupancy never exceeds the seat count. A reader is turned away only when others hold every seat, and none of those is due to time out. The seating pushes nobody out to make room, and times out exactly the seats that are due.
 
-Only tested: reading and sorting the files, passing each part's results to the next, active and idle time, the order and the counts of a replay, and the printed report. Generated logs are checked against a model of the publisher's server, including that an unchanged replay gives the real lockouts. Other replays are checked against a slow model. That no session ends before it starts is checked at run time.
+Those proofs start from each reader's events, and stop before the report. That each reader's sessions are rebuilt from their own rows is only tested. So are the steps that a replay takes, their order, and the deadline that it gives each seat.
+
+Only tested:
+
+- **That an unchanged replay gives the real lockouts,** if the log kept to the license. It's tried on logs from a model of the publisher's server, with ties between timeouts and other events, on generated logs that no server wrote, on every short log in a small world of two readers and one seat, and on a million events.
+- **The counts of any replay,** against a slow model. The logs have early and late timeouts, missing sign-ins and more readers than seats. Putting their newest rows first has to change nothing.
+- **The printed report,** with its active and idle time, peaks, warnings, `--details` and `--timeline`, against slow models on the same kind of logs.
+- **Reading the files and the options,** by examples and damaged files. Two firms' generated logs go through the whole command, which has to print their servers' counts.
+
+Checked at run time: that each event's time is before the year 10000, which the proofs rely on. The command refuses a later one as a mistake in the file.
