@@ -58,6 +58,23 @@ test "a reader who gave up takes the new seat for a typical stay" {
   expect replayed(rows, 2, 30m).lockouts == lockouts
 }
 
+// With a timeout of 15 minutes, bob gets ann's seat at 20 and keeps it through all her lookups.
+fn ten_lookups() -> List<Row> {
+  var rows: List<Row> = [(0, :ann, :sign_in), (20, :bob, :refusal), (20, :ann, :sign_out)]
+  for at in 21..=30 { rows += [(at, :ann, :sign_in), (at, :ann, :sign_out)] }
+  rows + [(30, :bob, :sign_in), (40, :bob, :sign_out)]
+}
+
+test "ten quick tries are one lockout in a replay too, though each was a session in the log" {
+  expect replayed(ten_lookups(), 1, 15m) == Outcome { lockouts: 1, gave_up: 1, peak: 1 }
+}
+
+test "a replayed reader hasn't given up if their next session gets in within the retry gap" {
+  (back_at, gave_up) = each((40, 0), (41, 1))
+  expect replayed(ten_lookups() + [(back_at, :ann, :sign_in)], 1, 15m)
+    == Outcome { lockouts: 1, gave_up, peak: 1 }
+}
+
 test "a refusal while a seat was free isn't demand" {
   expect replayed([(0, :ann, :refusal)], 1, 30m) == Outcome {}
 }
