@@ -10,6 +10,7 @@ import ./publisher { FewSeats }
 pub type ShortPause = Int where 0 <= it <= 3
 pub type FewMinutes = Int where 1 <= it <= 8
 
+pub const retry_gap = 4m
 pub const idle_after = 2m
 
 // Something is logged, `pause` minutes after the last entry.
@@ -30,7 +31,7 @@ pub fn rows_of(entries: [Entry]) -> List<Row> {
 }
 
 pub fn history_of(rows: [Row], license: SmallLicense) -> History {
-  History(firm_of(rows, license.license()), Thresholds { retry_gap: 4m, idle_after })
+  History(firm_of(rows, license.license()), Thresholds { retry_gap, idle_after })
 }
 
 // A slow model of the occupancy, which looks at every session.

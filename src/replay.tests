@@ -1,6 +1,6 @@
 import ./helpers { Person, Row, firm_of }
 import ./history { Reader, Thresholds }
-import ./messy { Entry, SmallLicense, history_of, rows_of }
+import ./messy { Entry, SmallLicense, history_of, retry_gap, rows_of }
 import ./publisher { FewSeats, Move, serve }
 
 const thresholds = Thresholds { retry_gap: 10m, idle_after: 5m }
@@ -152,9 +152,19 @@ fn is_held(hold: Hold, holder: Reader, wish: Wish) -> Bool {
     and session.end > wish.logged
 }
 
-fn modeled(past: History, license: License) -> Outcome {
+// What a reader is told each time that they ask for a seat.
+data Told { time: Moment, visit: Int, gets_in: Bool }
+
+// Whether one reader was refused at `told[i]`, and was still waiting when they next asked.
+fn keeps_waiting(told: [Told], i: Int, gap: Duration) -> Bool {
+  0 <= i < told.size - 1
+    and not told[i].gets_in
+    and (told[i + 1].visit == told[i].visit or told[i + 1].time - told[i].time <= gap)
+}
+
+fn modeled(past: History, license: License, gap: Duration) -> Outcome {
   var wishes = wishes_of(past), outcome = Outcome {}
-  var holds = Map<Int, Hold>(), last_answers = Map<(Int, Int), Bool>()
+  var holds = Map<Int, Hold>(), answers = Map<Int, List<Told>>()
   while wishes.find_min_by(wish => (wish.time, wish.logged)) is some(index) {
     wish = wishes.remove(index)
     now = wish.time
@@ -164,15 +174,11 @@ fn modeled(past: History, license: License) -> Outcome {
     if wish.want is :leave { continue }
 
     gets_in = holds.size < license.seats
-    was_in = last_answers.put(visit, gets_in)
-    if was_in == true and not had_seat { outcome.cut_offs += 1 }
-    if not gets_in {
-      asks_again =
-        wishes.any(later => (later.reader, later.visit) == visit and later.want is not :leave)
-      if was_in != false { outcome.lockouts += 1 }
-      if not asks_again { outcome.gave_up += 1 }
-      continue
-    }
+    edit told = answers.get_or_insert(wish.reader, [])
+    was_in = told.last() is some(latest) and latest.visit == wish.visit and latest.gets_in
+    told.push(Told { time: now, visit: wish.visit, gets_in })
+    if was_in and not had_seat { outcome.cut_offs += 1 }
+    if not gets_in { continue }
 
     stay = if wish.want is :retry(none) {
       median_length(past, license.timeout)
@@ -190,6 +196,14 @@ fn modeled(past: History, license: License) -> Outcome {
     }
   }
 
+  for _, told in answers {
+    for i, answer in told {
+      if answer.gets_in { continue }
+      if not keeps_waiting(told, i - 1, gap) { outcome.lockouts += 1 }
+      if not keeps_waiting(told, i, gap) { outcome.gave_up += 1 }
+    }
+  }
+
   outcome
 }
 
@@ -204,7 +218,7 @@ test "under any license, a replay agrees with the slow model" (
 ) {
   past = History(serve(moves, seats, logs_timeouts).0, thresholds)
   license = License { seats: new_seats, timeout: minutes * 1m }
-  expect run(past, license) == modeled(past, license)
+  expect run(past, license) == modeled(past, license, thresholds.retry_gap)
 }
 
 test "however messy the log, a replay agrees with the slow model" (
@@ -214,7 +228,7 @@ test "however messy the log, a replay agrees with the slow model" (
 ) {
   past = history_of(rows_of(entries), licensed)
   for license in [licensed.license(), proposed.license()] {
-    expect run(past, license) == modeled(past, license)
+    expect run(past, license) == modeled(past, license, retry_gap)
   }
 }
 
