@@ -8,7 +8,7 @@
 - **How long would a reader who gave up have stayed?** The log can't say. A replay gives them the firm's median visit.
 
 ## Rules that must always hold
-1. A reader's quick retries count as one lockout, however many there are.
+1. A reader's quick retries count as one lockout, however many there are, in the log and in a replay.
 2. A session with no sign-out ends at its timeout.
 3. A replay never seats more readers than there are seats, and turns nobody away while one is free.
 4. A refusal while a seat was free is reported separately, and never counts toward a lockout.

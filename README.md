@@ -40,7 +40,7 @@ A firm with ten million events takes about 30 seconds and 2 GB of memory, or 4 G
 
 - A session with no sign-out is **abandoned**. It ends at its logged timeout, or else one idle timeout after its last request. An idle seat is **paused** if its reader comes back.
 - A **lockout** is one reader's run of retries while others held every seat. It ends when they get in, or stop for longer than the retry gap. Refusals while a seat was free, or while the reader had one, are reported separately and aren't replayed.
-- In a **replay**, readers ask at their logged times. One who gets in sooner than they really did has the same session, that much sooner. One who had given up stays for the median length of the firm's sessions under the replayed timeout. One who is newly refused tries again at each remaining request of their session, as one lockout.
+- In a **replay**, readers ask at their logged times. One who gets in sooner than they really did has the same session, that much sooner. One who had given up stays for the median length of the firm's sessions under the replayed timeout. One who is newly refused tries again at each remaining request of their session, as one lockout. That lockout goes on into their next session, if it starts within the retry gap.
 
 A replay is an estimate, since no log shows people who had stopped trying, or how they'd act under another license.
 

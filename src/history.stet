@@ -17,6 +17,7 @@ pub data Reader {
 
 pub data History {
   license: License,
+  retry_gap: Period,
   readers: List<Reader>,
   occupancy: Occupancy,
   missing_sign_ins: Int,
@@ -65,7 +66,7 @@ fn Reader.judge(edit self, log: [Event], held: Coverage, seats: Size, retry_gap:
 }
 
 pub fn History.new(take firm: Firm, thresholds: Thresholds) -> History {
-  claim result.license == old firm.license
+  claim result.license == old firm.license and result.retry_gap == thresholds.retry_gap
   claim result.readers.map(reader => reader.name) == (old firm.readers).keys()
 
   // Sessions lapse at this firm's own timeout, and all of them count toward its occupancy.
@@ -132,7 +133,14 @@ pub fn History.new(take firm: Firm, thresholds: Thresholds) -> History {
   }
 
   proof flat_map_same(readers, reader => reader.sessions, unjudged, reader => reader.sessions)
-  History { license, readers, occupancy: seats, missing_sign_ins, stray_ends }
+  History {
+    license,
+    retry_gap: thresholds.retry_gap,
+    readers,
+    occupancy: seats,
+    missing_sign_ins,
+    stray_ends,
+  }
 }
 
 proof fn tries_found_no_seat(reader: Reader, held: Coverage, seats: Int, retry_gap: Duration) {

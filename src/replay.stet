@@ -7,7 +7,7 @@ import ./seating { ReaderId, Seating }
 
 pub data Outcome {
   lockouts: Int = 0,
-  gave_up: Int = 0,   // lockouts that lasted to the end of the visit
+  gave_up: Int = 0,   // lockouts in which the reader never got in
   cut_offs: Int = 0,  // times that a reader came back from a pause to find the session timed out
   peak: Size = 0,
 }
@@ -27,6 +27,8 @@ type Replay {
   seating: Seating,
   timeout: Period,
   typical_stay: Duration?,
+  retry_gap: Period,
+  last_refusals: Map<ReaderId, Moment> = Map(),  // for those who haven't got in since
   outcome: Outcome = Outcome {},
 }
 
@@ -42,6 +44,7 @@ pub fn run(past: History, license: License) -> Outcome {
     seating: Seating(license.seats),
     timeout: license.timeout,
     typical_stay: demand.typical_stay(past, license.timeout),
+    retry_gap: past.retry_gap,
   }
 
   arrivals = List.filled_by(visits.size, i => Cursor { at: visits[i].asks[0], visit: i })
@@ -97,7 +100,6 @@ fn Replay.step(edit self, visit: Visit, current: Cursor) -> Cursor? {
   }
 
   cursor.step += 1
-  if cursor.status == :locked_out and cursor.step == visit.asks.size { @outcome.gave_up += 1 }
   logged = try (visit.asks.get(cursor.step) else visit.sign_out)
   Cursor { ..cursor, at: Instant { ..logged, time: logged.time - cursor.head_start } }
 }
@@ -111,6 +113,23 @@ fn Replay.ask(edit self, visit: Visit, edit cursor: Cursor) {
 
   answer = @seating.hold(visit.reader, visit.deadline(cursor.at.time + stay))
   if cursor.status == :seated and answer != :still_seated { @outcome.cut_offs += 1 }
-  if cursor.status != :locked_out and answer == :refused { @outcome.lockouts += 1 }
-  cursor.status = if answer == :refused { :locked_out } else { :seated }
+
+  // A wait lasts through the rest of its visit, and into the next if that's a quick retry.
+  is_waiting = cursor.status == :locked_out
+    or (@last_refusals.get(visit.reader) is some(last) and cursor.at.time - last <= @retry_gap)
+
+  // A lockout counts as given up until its reader gets in.
+  if answer == :refused {
+    if not is_waiting {
+      @outcome.lockouts += 1
+      @outcome.gave_up += 1
+    }
+
+    @last_refusals[visit.reader] = cursor.at.time
+    cursor.status = :locked_out
+  } else {
+    if is_waiting { @outcome.gave_up -= 1 }
+    _ = @last_refusals.swap_remove(visit.reader)
+    cursor.status = :seated
+  }
 }
