@@ -193,6 +193,38 @@ test "a reader refused just before a timeout is locked out in the replay too" wi
   })
 }
 
+test "a lockout behind a late timeout isn't said to be no lockout" with scenarios {
+  log = """
+    time,firm,reader,event
+    2026-01-05T09:00:00Z,Acme,ann,sign_in
+    2026-01-05T09:30:10Z,Acme,bob,refusal
+    2026-01-05T09:30:30Z,Acme,ann,timeout
+    """
+
+  with_tool(() => {
+    expect printed("acme", log).last_items(2) == [
+      "The log didn't keep to the license, so it has 1 lockout where \"As licensed\" has 0.",
+      "Keeping to the license leaves no lockouts.",
+    ]
+  })
+}
+
+test "a lockout that only a replay has isn't passed off as a real one" with scenarios {
+  log = """
+    time,firm,reader,event
+    2026-01-05T09:00:00Z,Acme,ann,sign_in
+    2026-01-05T09:29:59Z,Acme,ann,timeout
+    2026-01-05T09:29:59Z,Acme,bob,sign_in
+    """
+
+  with_tool(() => {
+    expect printed("acme", log).last_items(2) == [
+      "The log didn't keep to the license, so it has 0 lockouts where \"As licensed\" has 1.",
+      "Both changes reduce lockouts equally.",
+    ]
+  })
+}
+
 test "--details lists the cases behind the totals" with scenarios {
   with_tool(() => {
     expect printed("licenses log --details").filter(line => line.starts_with("2026")) == [
