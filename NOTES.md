@@ -1,7 +1,7 @@
 # Notes
 
 ## Open questions
-- **Which timeout counts when the log and the license disagree?** A logged timeout is believed, early or late, since it says when the seat really came back. The report says how many were off, and by how much. Replays use the license's timeout, so after late timeouts "As licensed" can have fewer lockouts than the log, and can even say that there are none to prevent.
+- **Which timeout counts when the log and the license disagree?** A logged timeout is believed, early or late, since it says when the seat really came back. The report says how many were off, and by how much. Replays use the license's timeout, so "As licensed" can have fewer lockouts than the log after late timeouts, and more after early ones. The report then gives both counts. The alternative is to carry each timeout's error into every replay.
 - **Does a sign-out after the license's timeout show that the seat was still held?** It's taken not to, though a late timeout does. A timeout that's logged after such a sign-out is ignored too, since nobody holds a seat once they've signed out.
 - **Does a reader on two devices take two seats?** The spec counts readers, so no. A reader who is refused by a full house while holding one of its seats isn't counted as locked out, and is reported separately.
 - **How quick is a quick retry, and when is a seat idle?** Within 10 minutes of the last try, and from 5 minutes after the last request. Both are options.

@@ -14,7 +14,7 @@ The first run prints [sample/report.txt](sample/report.txt), where each firm's r
     Shorter timeout      2      15m         0        0        1     2
     Both changes reduce lockouts equally.
 
-*Gave up* counts the lockouts in which the reader never got in. *Cut off* is the cost of a shorter timeout: how often a reader came back from a pause to find the session gone. *Peak* is the most seats held at once.
+*Gave up* counts the lockouts in which the reader never got in. *Cut off* is the cost of a shorter timeout: how often a reader came back from a pause to find the session gone. *Peak* is the most seats held at once. The verdict weighs both changes against *As licensed*. If the log didn't keep to the license, that row's lockouts can differ from the log's, and a line below the table says so.
 
 | Option | Default | |
 |-|-|-|

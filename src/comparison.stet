@@ -20,7 +20,9 @@ pub fn compare(past: History, add_seats: Seats?, timeout: Period?) -> Text {
     row(timeout_label(retimed.timeout, current.timeout), retimed, with_timeout),
   ]
 
-  conclusion = verdict(unchanged.lockouts, with_seats.lockouts, with_timeout.lockouts)
+  logged = past.count_lockouts()
+  conclusion = baseline_note(logged, unchanged.lockouts)
+    + verdict(logged, unchanged.lockouts, with_seats.lockouts, with_timeout.lockouts)
   section("Replay", columns(rows, text_columns: 1) + conclusion)
 }
 
@@ -42,8 +44,17 @@ fn timeout_label(proposed: Period, current: Period) -> Text {
   if proposed < current { "Shorter timeout" } else { "Longer timeout" }
 }
 
-fn verdict(unchanged: Int, with_seats: Int, with_timeout: Int) -> Text {
-  if unchanged == 0 { return "There are no lockouts to prevent." }
+// The changes are weighed against the unchanged replay, so say when that isn't what happened.
+fn baseline_note(logged: Int, unchanged: Int) -> Text {
+  if logged == unchanged { return "" }
+  lockouts = logged.with_noun("lockout", "lockouts")
+  "The log didn't keep to the license, so it has {lockouts} "
+    + "where \"As licensed\" has {number(unchanged)}.\n"
+}
+
+fn verdict(logged: Int, unchanged: Int, with_seats: Int, with_timeout: Int) -> Text {
+  if logged == 0 and unchanged == 0 { return "There are no lockouts to prevent." }
+  if unchanged == 0 { return "Keeping to the license leaves no lockouts." }
   if min(with_seats, with_timeout) >= unchanged { return "Neither change reduces lockouts." }
   if with_seats == with_timeout { return "Both changes reduce lockouts equally." }
   best = if with_seats < with_timeout { "Adding seats" } else { "Changing the timeout" }
@@ -51,8 +62,9 @@ fn verdict(unchanged: Int, with_seats: Int, with_timeout: Int) -> Text {
 }
 
 expect timeout_label(30m, 30m) == "Same timeout"
-expect verdict(0, 0, 1) == "There are no lockouts to prevent."
-expect verdict(3, 3, 4) == "Neither change reduces lockouts."
-expect verdict(3, 2, 2) == "Both changes reduce lockouts equally."
-expect verdict(3, 2, 4) == "Adding seats leaves the fewest lockouts."
-expect verdict(3, 2, 1) == "Changing the timeout leaves the fewest lockouts."
+expect verdict(0, 0, 0, 1) == "There are no lockouts to prevent."
+expect verdict(1, 0, 0, 1) == "Keeping to the license leaves no lockouts."
+expect verdict(3, 3, 3, 4) == "Neither change reduces lockouts."
+expect verdict(3, 3, 2, 2) == "Both changes reduce lockouts equally."
+expect verdict(3, 3, 2, 4) == "Adding seats leaves the fewest lockouts."
+expect verdict(3, 3, 2, 1) == "Changing the timeout leaves the fewest lockouts."
