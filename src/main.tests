@@ -61,6 +61,15 @@ test "columns are found by name, and times may have any offset" with scenarios {
   })
 }
 
+test "a header or a blank row may have spaces after its commas, like any other row" with scenarios {
+  log = each(
+    "time, firm, reader, event\n2026-01-05T09:00:00Z, Acme, ann, sign_in\n",
+    header + ", , ,\n2026-01-05T09:00:00Z, Acme, ann, sign_in\n",
+  )
+
+  with_tool(() => { expect printed("acme", log).has("Sessions 1 (1 abandoned)") })
+}
+
 test "a firm with no events is still reported" with scenarios {
   with_tool(() => {
     expect run_command("acme", input: header).stdout
