@@ -70,6 +70,45 @@ test "a header or a blank row may have spaces after its commas, like any other r
   with_tool(() => { expect printed("acme", log).has("Sessions 1 (1 abandoned)") })
 }
 
+table Padding | text: Str {
+  bare        | ""
+  space       | " "
+  tab         | "\t"
+}
+
+// Puts the paddings around the cells in turn, starting again when they run out.
+fn padded(file: Str, paddings: [(Padding, Padding)]) -> Text {
+  var text = "", count = 0
+  for line in file.lines() {
+    var cells = List<Text>()
+    for cell in line.split(',') {
+      (before, after) = paddings[count % paddings.size]
+      cells.push("{before.text}{cell}{after.text}")
+      count += 1
+    }
+
+    text.add(cells.join(",") + "\n")
+  }
+
+  text
+}
+
+type Paddings = List<(Padding, Padding)> where it.size > 0
+
+test "spaces around any cell of either file make no difference" (
+  paddings: Paddings,
+  has_events: Bool,
+) with scenarios {
+  licenses = "firm,seats,timeout_minutes\n,,\nAbbott & Cole,2,30\n"
+  rows = sample_log.lines().filter(line => has_events and line.contains("Abbott"))
+  log = header + ",,,\n" + rows.join("\n")
+  with_tool(() => {
+    write_file("plain", licenses)
+    write_file("padded", padded(licenses, paddings))
+    expect printed("padded --details", padded(log, paddings)) == printed("plain --details", log)
+  })
+}
+
 test "a firm with no events is still reported" with scenarios {
   with_tool(() => {
     expect run_command("acme", input: header).stdout
