@@ -29,7 +29,7 @@ It exits with 1 for a mistake in a file, and names the line. It exits with 2 for
 
 ## Input
 
-Both files are CSV with a header. Columns may be in any order, and others are ignored.
+Both files are CSV with a header. Columns may be in any order, and others are ignored. So are spaces around a cell, though a quoted one has to touch its commas.
 
 - **Licenses:** `firm,seats,timeout_minutes`, with one row for each firm.
 - **Log:** `time,firm,reader,event`. A time needs its zone, as in `2026-11-02T09:00:00Z`. An event is `sign_in`, `page`, `sign_out`, `timeout` or `refusal`. Rows may be in any order, but those with the same time must be in the order that they happened.

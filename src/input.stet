@@ -31,7 +31,7 @@ fn each_row<T: csv.Csv + Owned>(take source: io.Reader, handle: fn(T, Size) fail
     check_syntax(rows, outcome)
 
     // A spreadsheet saves a blank line as a row of empty cells.
-    if outcome is :row and not rows.row.all(cell => cell.is_empty()) {
+    if outcome is :row and not rows.row.all(cell => cell.trim().is_empty()) {
       row = rows.decode<T>(csv.RecordOptions { trim_cells: true }) catch e {
         fail Invalid { message: "{e}" }
       }
@@ -45,7 +45,9 @@ fn each_row<T: csv.Csv + Owned>(take source: io.Reader, handle: fn(T, Size) fail
 
   // A file with no rows hasn't had its header checked yet.
   for column in csv.column_names<T>() {
-    if not rows.names.has(column) { fail invalid(1, "there's no column called {column}") }
+    if not rows.names.any(name => name.trim() == column) {
+      fail invalid(1, "there's no column called {column}")
+    }
   }
 }
 
