@@ -27,4 +27,4 @@
 - If the log has more readers signed in than there are seats, the occupancy shows them all, with a warning. Only replays are held to the seat count.
 - A refusal while a seat was free doesn't split a run of retries.
 - A `--timeout` that isn't shorter than a firm's is replayed anyway, and labeled as the same or longer.
-- Times are printed in UTC.
+- Times are read to the microsecond, so two that differ only in finer digits are the same time. They're printed in UTC.

@@ -109,6 +109,37 @@ test "spaces around any cell of either file make no difference" (
   })
 }
 
+test "times are read to the microsecond, and finer digits are dropped" with scenarios {
+  (fraction, lockouts) = each(("000001", "1 (from 1 refusal)"), ("0000009", "0 (from 0 refusals)"))
+  log = """
+    time,firm,reader,event
+    2026-01-05T09:00:00Z,Acme,ann,sign_in
+    2026-01-05T09:01:00.{fraction}Z,Acme,ann,sign_out
+    2026-01-05T09:01:00Z,Acme,bob,refusal
+    """
+
+  with_tool(() => { expect printed("acme", log).has("Lockouts {lockouts}") })
+}
+
+test "names keep their case, and can't send control characters to the terminal" with scenarios {
+  log = """
+    time,firm,reader,event
+    2026-01-05T09:00:00Z,a,ann,sign_in
+    2026-01-05T09:00:00Z,a,Ann,sign_in
+    2026-01-05T09:00:00Z,B\u{1b}c,x\u{1b}c,sign_in
+    """
+
+  with_tool(() => {
+    write_file("odd", "firm,seats,timeout_minutes\na,2,30\nB\u{1b}c,1,30\n")
+    lines = printed("odd --details", log)
+    expect not lines.any(line => line.contains("\u{1b}"))
+    expect lines.filter(line => line.contains("idle timeout")) == [
+      "B\u{fffd}c: 1 seat, 30m idle timeout, 1 reader",
+      "a: 2 seats, 30m idle timeout, 2 readers",
+    ]
+  })
+}
+
 test "a firm with no events is still reported" with scenarios {
   with_tool(() => {
     expect run_command("acme", input: header).stdout
@@ -199,6 +230,8 @@ test "the options set what counts as a retry, and as idle" with scenarios {
   with_tool(() => {
     expect printed("licenses log --retry-gap 29s").has("Lockouts 10 (from 10 refusals)")
     expect printed("licenses log --idle-after 1h").has("Seat time active 1h 42m (100%)")
+    expect printed("licenses log --idle-after 20m --details")
+      .has("2026-11-02T09:04:00Z ann 2026-11-02T09:34:00Z 10m 0")
   })
 }
 

@@ -81,3 +81,25 @@ test "a log that broke the license always has a warning" (
   expect found.has("More readers were signed in than there are seats, for {duration(over * 1m)}")
     == is_overfull
 }
+
+test "each gap in the log is counted in its warning" (entries: List<Entry>, license: SmallLicense) {
+  rows = rows_of(entries)
+  var pages = 0, ends = 0
+  for i, (at, person, kind) in rows {
+    previous = rows[..i].last_where(row => row.1 == person and row.2 != :refusal)
+    follows_request = previous is some((_, _, :sign_in | :page))
+    has_seat = follows_request and previous is some((then, _, _)) and at - then < license.minutes
+    if kind == :page and not has_seat { pages += 1 }
+    if (kind == :sign_out and not has_seat) or (kind == :timeout and not follows_request) {
+      ends += 1
+    }
+  }
+
+  expected = [
+    "Sessions that begin with a page request: {pages}",
+    "Sign-outs and timeouts with no session to end: {ends}",
+  ]
+
+  expect warnings(history_of(rows, license)).filter(line => line.starts_with("S"))
+    == expected.filter(line => not line.ends_with(": 0"))
+}
