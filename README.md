@@ -52,7 +52,7 @@ Proved, for every log, however little it keeps to the license:
 - **Occupancy.** The seats held at an instant are the sessions, of all the firm's readers, that have begun and not ended.
 - **Refusals.** Each of a reader's refusals is classed once. It's "while a seat was free" exactly when fewer seats were held than the firm has. Otherwise it's classed by whether the reader held one of them.
 - **Lockouts.** They hold each refusal for which others held every seat once, and no other. One begins at each such refusal that isn't a retry, and nowhere else. So ten quick retries make exactly one, and a longer gap or getting in separates two. The count of those who gave up is exact, given the retry gap.
-- **Replays.** Occupancy never exceeds the seat count. A reader is turned away only when others hold every seat, and none of those is due to time out. The seating pushes nobody out to make room, and times out exactly the seats that are due.
+- **Replays.** Occupancy never exceeds the seat count. A reader is turned away only when others hold every seat, and none of those is due to time out. Otherwise they get a seat, and signing out frees it. No step pushes another reader out, and each times out exactly the seats that are due.
 
 Those proofs start from each reader's events, and stop before the report. That each reader's sessions are rebuilt from their own rows is only tested. So are the steps that a replay takes, their order, and the deadline that it gives each seat.
 

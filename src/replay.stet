@@ -67,6 +67,8 @@ fn is_sooner(a: Cursor, b: Cursor) -> Bool {
 
 // The step's place among the timeouts, by the same rule.
 fn Cursor.now(self) -> Instant {
+  claim result.time == @at.time
+
   if @head_start == 0s { @at } else { Instant.end_of(@at.time) }
 }
 
@@ -83,6 +85,19 @@ fn Replay.step(edit self, visit: Visit, current: Cursor) -> Cursor? {
       or (result is some(next) and next.status == :locked_out) {
     is_full_without(@seating, visit.reader, current.now())
   }
+
+  // Nobody else gains a seat, keeps one past its deadline, or loses one before it.
+  claim every other: ReaderId {
+    deadline = (old @seating.holders).get(other)
+    other == visit.reader
+      or @seating.holders.get(other)
+        == if deadline is some(due) and due > current.now() { deadline } else { none }
+  }
+
+  // A reader who asks gets a seat unless the house is full, and one who signs out gives theirs up.
+  claim @seating.holders.has(visit.reader)
+    == (current.step != visit.asks.size
+      and not is_full_without(@seating, visit.reader, current.now()))
 
   var cursor = current
   @seating.time_out(cursor.now())
