@@ -54,7 +54,7 @@ Proved, for every log, however little it keeps to the license:
 - **Lockouts.** They hold each refusal for which others held every seat once, and no other. One begins at each such refusal that isn't a retry, and nowhere else. So ten quick retries make exactly one, and a longer gap or getting in separates two. The count of those who gave up is exact, given the retry gap.
 - **Replays.** Occupancy never exceeds the seat count. A reader is turned away only when others hold every seat, and none of those is due to time out. Otherwise they get a seat, and signing out frees it. No step pushes another reader out, and each times out exactly the seats that are due.
 
-Those proofs start from each reader's events, and stop before the report. That each reader's sessions are rebuilt from their own rows is only tested. So are the steps that a replay takes, their order, and the deadline that it gives each seat.
+Those proofs start from each reader's events, and stop before the report. A firm's history is proved to keep each reader's requests, and no others, in that reader's sessions. That it passes on their sign-outs and timeouts too is only tested. So are the steps that a replay takes, their order, and the deadline that it gives each seat.
 
 Only tested:
 

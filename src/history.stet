@@ -32,6 +32,19 @@ spec fn seats_held(readers: [Reader], at: Instant) -> Int {
 
 spec fn logged_refusals(log: [Event]) -> Int { log.count(event => event.kind == :refusal) }
 
+spec fn logged_requests(log: [Event], at: Instant) -> Int {
+  log.count(event => event.kind is :sign_in | :page and event.at == at)
+}
+
+// The sessions hold each of the log's requests once, and no others.
+spec fn holds_requests(own: [Session], log: [Event]) -> Bool {
+  opaque
+  every at: Instant {
+    own.flat_map(session => session.requests).count(request => request == at)
+      == logged_requests(log, at)
+  }
+}
+
 spec fn is_rebuilt(own: [Session], timeout: Duration) -> Bool {
   opaque
   follow_in_turn(own) and every session in own { lapses_on_time(session, timeout) }
@@ -69,6 +82,11 @@ pub fn History.new(take firm: Firm, thresholds: Thresholds) -> History {
   claim result.license == old firm.license and result.retry_gap == thresholds.retry_gap
   claim result.readers.map(reader => reader.name) == (old firm.readers).keys()
 
+  // Nobody's use of the license goes missing, or is put down to someone else.
+  claim every reader in result.readers {
+    (old firm.readers).get(reader.name) is some(log) and holds_requests(reader.sessions, log)
+  }
+
   // Sessions lapse at this firm's own timeout, and all of them count toward its occupancy.
   claim every reader in result.readers { is_rebuilt(reader.sessions, result.license.timeout) }
   claim every at: Instant {
@@ -98,9 +116,12 @@ pub fn History.new(take firm: Firm, thresholds: Thresholds) -> History {
   var readers = List<Reader>(), missing_sign_ins = 0, stray_ends = 0
   for name, edit log in firm.readers {
     invariant every reader in readers { is_rebuilt(reader.sessions, license.timeout) }
+    invariant every reader in readers {
+      (old firm.readers).get(reader.name) is some(given) and holds_requests(reader.sessions, given)
+    }
+
     invariant every key, logged in firm.readers {
-      (old firm.readers).get(key) is some(given)
-        and logged_refusals(logged) == logged_refusals(given)
+      (old firm.readers).get(key) is some(given) and is_permutation(logged, given)
     }
 
     log.sort_by(event => event.at)
