@@ -2,8 +2,9 @@
 
 ## Open questions
 - **Which timeout counts when the log and the license disagree?** A logged timeout is believed, early or late, since it says when the seat really came back. The report says how many were off, and by how much. Replays use the license's timeout, so "As licensed" can have fewer lockouts than the log after late timeouts, and more after early ones. The report then gives both counts. The alternative is to carry each timeout's error into every replay.
-- **Does a sign-out after the license's timeout show that the seat was still held?** It's taken not to, though a late timeout does. A timeout that's logged after such a sign-out is ignored too, since nobody holds a seat once they've signed out.
-- **Does a reader on two devices take two seats?** The spec counts readers, so no. A reader who is refused by a full house while holding one of its seats isn't counted as locked out, and is reported separately.
+- **Does a sign-out after the license's timeout show that the seat was still held?** It's taken not to, though a late timeout does. So with one seat and a 30m timeout, a sign-in at 9:00 and a sign-out at 9:40 make another reader's refusal at 9:35 one "while a seat was free". A timeout that's logged after such a sign-out is ignored too, since nobody holds a seat once they've signed out.
+- **Does a reader on two devices take two seats?** The spec counts readers, so no. A reader who is refused by a full house while holding one of its seats isn't counted as locked out, and is reported separately. So ten refusals behind a reader's own abandoned session are no lockout, and no replay shows that a change would help. If the server counts sessions, they should be one.
+- **Should the edges of the log be treated differently?** They aren't. A seat isn't seen until its first request in the log, so an early refusal can look like one at a free seat. A session that's open when the log stops is abandoned, and a reader who's still waiting gave up. The alternative is to report the first and last timeout's worth separately.
 - **How quick is a quick retry, and when is a seat idle?** Within 10 minutes of the last try, and from 5 minutes after the last request. Both are options.
 - **How long would a reader who gave up have stayed?** The log can't say. A replay gives them the firm's median visit.
 

@@ -51,7 +51,7 @@ Proved, for every log, however little it keeps to the license:
 - **Sessions.** If the next thing logged for a reader after a request, apart from refusals, is a timeout or a sign-out that's in time, their session ends there. Every other session ends exactly one idle timeout after its last request. No session runs past its reader's sign-out or timeout, or overlaps their next, and each request is in one session.
 - **Occupancy.** The seats held at an instant are the sessions, of all the firm's readers, that have begun and not ended.
 - **Refusals.** Each of a reader's refusals is classed once. It's "while a seat was free" exactly when fewer seats were held than the firm has. Otherwise it's classed by whether the reader held one of them.
-- **Lockouts.** They hold each refusal for which others held every seat once, and no other. One begins at each such refusal that isn't a retry, and nowhere else. So ten quick retries make exactly one, and a longer gap or getting in separates two. The count of those who gave up is exact, given the retry gap.
+- **The log's lockouts.** They hold each refusal for which others held every seat once, and no other. One begins at each such refusal that isn't a retry, and nowhere else. So ten quick retries make exactly one, and a longer gap or getting in separates two. The count of those who gave up is exact, given the retry gap.
 - **Replays.** Occupancy never exceeds the seat count. A reader is turned away only when others hold every seat, and none of those is due to time out. Otherwise they get a seat, and signing out frees it. No step pushes another reader out, and each times out exactly the seats that are due.
 
 Those proofs start from each reader's events, and stop before the report. A firm's history is proved to keep each reader's requests, and no others, in that reader's sessions. That it passes on their sign-outs and timeouts too is only tested. So are the steps that a replay takes, their order, and the deadline that it gives each seat.
@@ -59,8 +59,8 @@ Those proofs start from each reader's events, and stop before the report. A firm
 Only tested:
 
 - **That an unchanged replay gives the real lockouts,** if the log kept to the license. It's tried on logs from a model of the publisher's server, with ties between timeouts and other events, on generated logs that no server wrote, on every short log in a small world of two readers and one seat, and on a million events.
-- **The counts of any replay,** against a slow model. The logs have early and late timeouts, missing sign-ins and more readers than seats. Putting their newest rows first has to change nothing.
-- **The printed report,** with its active and idle time, peaks, warnings, `--details` and `--timeline`, against slow models on the same kind of logs.
-- **Reading the files and the options,** by examples and damaged files. Two firms' generated logs go through the whole command, which has to print their servers' counts.
+- **The counts of any replay,** including that its quick retries make one lockout, against a slow model. The logs have early and late timeouts, missing sign-ins and more readers than seats. Putting their newest rows first has to change nothing.
+- **The printed report,** with its active and idle time, peaks, warnings, verdict, `--details` and `--timeline`, against slow models on the same kind of logs.
+- **Reading the files and the options,** by examples, padded cells and damaged files. Two firms' generated logs go through the whole command, which has to print their servers' counts.
 
 Checked at run time: that each event's time is before the year 10000, which the proofs rely on. The command refuses a later one as a mistake in the file.
