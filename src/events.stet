@@ -13,7 +13,9 @@ pub fn Instant.start_of(time: Moment) -> Instant { Instant { time, line: 0 } }
 pub fn Instant.end_of(time: Moment) -> Instant { Instant { time, line: Size.largest() } }
 
 // About 1,900 years, so that any logged time plus a few periods is still a Moment.
-pub const max_minutes = 1_000_000_000
+const max_minutes = 1_000_000_000
+
+pub type Minutes = Int where 1 <= it <= max_minutes
 
 pub type Period = Duration
   where 0s < it <= max_minutes * 1m, "must be above zero, and at most a billion minutes"

@@ -2,14 +2,13 @@
 import csv
 import io
 import time
-import ./events { Event, Instant, Kind, max_minutes }
+import ./events { Event, Instant, Kind, Minutes }
 import ./firms { Firm, License, Seats }
 
 // A mistake in a file. The message says where it is.
 pub data Invalid { message: Text }
 
 type Name = Text where not it.is_blank(), "can't be blank"
-type Minutes = Int where 1 <= it <= max_minutes
 
 data LicenseRow { firm: Name, seats: Seats, timeout_minutes: Minutes }
 data EventRow { time: time.Timestamp, firm: Name, reader: Name, event: Kind }
