@@ -176,3 +176,10 @@ pub fn History.count_refusals(self, cause: Cause) -> Int {
 }
 
 pub fn History.count_lockouts(self) -> Int { @readers.sum(reader => reader.lockouts.size) }
+
+// The sessions, and the lockouts that no session ended.
+pub fn History.count_visits(self) -> Size {
+  @readers.sum(reader => {
+    reader.sessions.size + reader.lockouts.count(lockout => lockout.session is none)
+  })
+}

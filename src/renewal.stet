@@ -1,0 +1,64 @@
+// Finds the license to offer a firm at its renewal.
+import ./events { Period }
+import ./firms { License }
+import ./history { History }
+import ./replay { Outcome }
+import ./terms { Offer, Terms }
+
+// A timeout, with the fewest seats that meet the target under it.
+pub data Candidate { license: License, outcome: Outcome }
+
+pub data Renewal {
+  current: License,
+  lockouts_allowed: Int,
+  cut_offs_allowed: Int,
+  candidates: List<Candidate>,  // longest timeout first
+}
+
+// There's none for a firm with no visits.
+pub fn plan(past: History, wanted: Terms) -> Renewal? {
+  visits = past.count_visits()
+  if visits == 0 { return none }
+  target = wanted.lockouts.allowed(visits)
+  timeouts = timeouts_to_try(past.license.timeout, wanted.offer)
+  Renewal {
+    current: past.license,
+    lockouts_allowed: target,
+    cut_offs_allowed: wanted.cut_offs.allowed(visits),
+    candidates: timeouts.map(timeout => fewest_seats(past, timeout, target)),
+  }
+}
+
+fn timeouts_to_try(own: Period, offer: Offer) -> List<Period> {
+  var timeouts = offer.timeouts.filter(timeout => timeout < own).sorted()
+  timeouts.dedup()
+  timeouts.push(own)
+  timeouts.reversed()
+}
+
+// Fewer seats can mean fewer lockouts, by merging them, so a binary search won't do. This takes
+// away one seat at a time, starting from as many as the readers would ever fill.
+fn fewest_seats(past: History, timeout: Period, target: Int) -> Candidate {
+  var outcome = replay.run(past, License { seats: Size.largest(), timeout })
+  var seats = max(outcome.peak, 1)
+  while seats > 1 {
+    with_fewer = replay.run(past, License { seats: seats - 1, timeout })
+    if with_fewer.lockouts > target { break }
+    seats -= 1
+    outcome = with_fewer
+  }
+
+  Candidate { license: License { seats, timeout }, outcome }
+}
+
+pub fn Renewal.qualifies(self, candidate: Candidate) -> Bool {
+  candidate.license.timeout == @current.timeout or candidate.outcome.cut_offs <= @cut_offs_allowed
+}
+
+// A tie goes to the first, which has the longest timeout.
+pub fn Renewal.recommended(self) -> Candidate {
+  @candidates
+      .filter(candidate => @qualifies(candidate))
+      .min_by(candidate => candidate.license.seats)
+    else panic("the firm's own timeout qualifies")
+}
