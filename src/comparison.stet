@@ -14,7 +14,6 @@ pub fn compare(past: History, add_seats: Seats?, timeout: Period?) -> Text {
   with_seats = replay.run(past, bigger)
   with_timeout = replay.run(past, retimed)
   rows: List<List<Text>> = [
-    ["", "Seats", "Timeout", "Lockouts", "Gave up", "Cut off", "Peak"],
     row("As licensed", current, unchanged),
     row("More seats", bigger, with_seats),
     row(timeout_label(retimed.timeout, current.timeout), retimed, with_timeout),
@@ -23,10 +22,16 @@ pub fn compare(past: History, add_seats: Seats?, timeout: Period?) -> Text {
   logged = past.count_lockouts()
   conclusion = baseline_note(logged, unchanged.lockouts)
     + verdict(logged, unchanged.lockouts, with_seats.lockouts, with_timeout.lockouts)
-  section("Replay", columns(rows, text_columns: 1) + conclusion)
+  section("Replay", tabulate(rows) + conclusion)
 }
 
-fn row(label: Str, license: License, outcome: Outcome) -> List<Text> {
+// Lines up what `row` returns, below the headings.
+pub fn tabulate(rows: [List<Text>]) -> Text {
+  headings: List<Text> = ["", "Seats", "Timeout", "Lockouts", "Gave up", "Cut off", "Peak"]
+  columns([headings] + rows, text_columns: 1)
+}
+
+pub fn row(label: Str, license: License, outcome: Outcome) -> List<Text> {
   [
     label,
     number(license.seats),

@@ -8,7 +8,9 @@ import ./events { Period }
 import ./firms { Firm, Seats }
 import ./history { History, Thresholds }
 import ./input
+import ./recommendation
 import ./report
+import ./terms { Limit, Offer, Terms }
 
 // Rebuilds each firm's use of its license, and compares more seats with a shorter idle timeout.
 data Options {
@@ -20,14 +22,32 @@ data Options {
   idle_after: Period = 5m,  // a seat is idle after this long without a request
   details: Bool,            // list each lockout, abandoned session and other refusal
   timeline: Bool,           // list each change in occupancy
+  target: Limit?,           // recommend a license with at most this many lockouts, as in 5 or 0.5%
+  cut_offs: Limit?,         // the most cut-offs for a shorter timeout to qualify (10% by default)
+  offer: Offer?,            // the timeouts on offer (60,45,30,20,15,10,5 by default)
+}
+  where target is not none or cut_offs is none, "--cut-offs needs --target",
+    target is not none or offer is none, "--offer needs --target"
+
+Options is cli.Cli {
+  licenses as "LICENSES",
+  log as "LOG",
+  target as "--target LIMIT",
+  cut_offs as "--cut-offs LIMIT",
+  offer as "--offer MINUTES"
 }
 
-Options is cli.Cli { licenses as "LICENSES", log as "LOG" }
+// There are none unless a recommendation was asked for.
+fn Options.renewal_terms(self) -> Terms? {
+  usual = Terms { lockouts: try @target }
+  Terms { ..usual, cut_offs: @cut_offs else usual.cut_offs, offer: @offer else usual.offer }
+}
 
 fn describe(name: Str, take firm: Firm, options: Options) -> Text {
   past = History(firm, Thresholds { retry_gap: options.retry_gap, idle_after: options.idle_after })
   var text = report.summary(name, past)
   text += comparison.compare(past, options.add_seats, options.timeout)
+  if options.renewal_terms() is some(wanted) { text += recommendation.describe(past, wanted) }
   if options.details { text += details.cases(past, options.idle_after) }
   if options.timeline { text += details.timeline(past) }
   text

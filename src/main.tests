@@ -399,3 +399,156 @@ test "each firm's report prints what its server saw, though their readers share 
     expect_truth(lines[split..], second.1, birch_truth)
   })
 }
+
+// With `added`, a command has these sections after each Replay, and is otherwise unchanged.
+fn expect_renewals(arguments: Str, added: Str, renewals: [Str]) {
+  var sections = List<Text>(), count = 0
+  for section in run_command(arguments).stdout.trim_end().split_text("\n\n") {
+    sections.push(section)
+    if section.starts_with("  Replay") {
+      sections.push(renewals[count])
+      count += 1
+    }
+  }
+
+  expect count == renewals.size
+  expect run_command("{arguments} {added}")
+    == CommandResult { stdout: sections.join("\n\n") + "\n" }
+}
+
+test "--target adds a Renewal section, with each shorter timeout on offer once" with scenarios {
+  renewals: List<Str> = [
+    """
+        Renewal
+          Visits: 4. Lockouts allowed: 0. Cut-offs allowed: 1.
+                            Seats  Timeout  Lockouts  Gave up  Cut off  Peak
+          Meets the target      3      30m         0        0        0     3
+          Recommended           2      15m         0        0        1     2
+          Too many cut off      2       5m         0        0        4     2
+          Renew at 2 seats (now 2), 15m idle timeout (now 30m).
+      """,
+    """
+        Renewal
+          Visits: 3. Lockouts allowed: 0. Cut-offs allowed: 1.
+                            Seats  Timeout  Lockouts  Gave up  Cut off  Peak
+          Recommended           2      20m         0        0        0     2
+          Meets the target      2      15m         0        0        0     2
+          Meets the target      2       5m         0        0        0     2
+          Renew at 2 seats (now 1), 20m idle timeout (now 20m).
+      """,
+  ]
+
+  with_tool(
+    () => expect_renewals("licenses log", "--target 0 --cut-offs 1 --offer 5,15,45,15", renewals)
+  )
+}
+
+test "one seat isn't recommended if it meets the target and two don't" with scenarios {
+  log = """
+    time,firm,reader,event
+    2026-11-02T09:00:00Z,Marsh,ann,sign_in
+    2026-11-02T09:01:00Z,Marsh,bob,sign_in
+    2026-11-02T09:02:00Z,Marsh,cy,refusal
+    2026-11-02T09:03:00Z,Marsh,bob,sign_out
+    2026-11-02T09:04:00Z,Marsh,cy,sign_in
+    2026-11-02T09:05:00Z,Marsh,bob,refusal
+    2026-11-02T09:06:00Z,Marsh,cy,sign_out
+    2026-11-02T09:07:00Z,Marsh,bob,sign_in
+    2026-11-02T09:08:00Z,Marsh,cy,refusal
+    2026-11-02T09:09:00Z,Marsh,bob,sign_out
+    2026-11-02T09:20:00Z,Marsh,ann,sign_out
+    """
+
+  renewal = """
+      Renewal
+        Visits: 5. Lockouts allowed: 2. Cut-offs allowed: 0.
+                     Seats  Timeout  Lockouts  Gave up  Cut off  Peak
+        Recommended      3      30m         0        0        0     3
+        Renew at 3 seats (now 2), 30m idle timeout (now 30m).
+    """
+
+  with_tool(() => {
+    write_file("marsh", "firm,seats,timeout_minutes\nMarsh,2,30\n")
+    write_file("events", log)
+    expect_renewals("marsh events", "--target 2 --offer 30", [renewal])
+  })
+}
+
+test "a firm may have too many seats, or no visits, whatever else is replayed" with scenarios {
+  log = """
+    time,firm,reader,event
+    2026-11-02T09:00:00Z,Roomy,ann,sign_in
+    2026-11-02T09:20:00Z,Roomy,bob,sign_in
+    2026-11-02T09:25:00Z,Roomy,bob,sign_out
+    2026-11-02T09:00:00Z,Quiet,dee,refusal
+    """
+
+  renewals: List<Str> = [
+    """
+        Renewal
+          No visits were logged, so there's nothing to recommend.
+      """,
+    """
+        Renewal
+          Visits: 2. Lockouts allowed: 0. Cut-offs allowed: 0.
+                            Seats  Timeout  Lockouts  Gave up  Cut off  Peak
+          Meets the target      2   1h 30m         0        0        0     2
+          Meets the target      2       1h         0        0        0     2
+          Meets the target      2      45m         0        0        0     2
+          Meets the target      2      30m         0        0        0     2
+          Recommended           1      20m         0        0        0     1
+          Meets the target      1      15m         0        0        0     1
+          Meets the target      1      10m         0        0        0     1
+          Meets the target      1       5m         0        0        0     1
+          Renew at 1 seat (now 10), 20m idle timeout (now 1h 30m).
+      """,
+  ]
+
+  others = each("", " --add-seats 2 --timeout 7m --details", " --timeline")
+  with_tool(() => {
+    write_file("roomy", "firm,seats,timeout_minutes\nRoomy,10,90\nQuiet,3,30\n")
+    write_file("events", log)
+    expect_renewals("roomy events{others}", "--target 0%", renewals)
+  })
+}
+
+test "--retry-gap applies to a renewal" with scenarios {
+  with_tool(() => {
+    expect printed("licenses log --target 1").has("Recommended 1 20m 1 1 0 1")
+    lines = printed("licenses log --target 1 --retry-gap 59s")
+    expect lines.last() == "Renew at 2 seats (now 1), 20m idle timeout (now 20m)."
+  })
+}
+
+test "a renewal's large numbers have commas, like the rest of the report" with scenarios {
+  log = header + "2026-01-05T09:00:00Z,Acme,ann,sign_in"
+  with_tool(() => {
+    write_file("large", "firm,seats,timeout_minutes\nAcme,1000000000,1000000000\n")
+    lines = printed("large --target 1000000000 --cut-offs 1000 --offer 999999999", log)
+    expect lines.has("Visits: 1. Lockouts allowed: 1,000,000,000. Cut-offs allowed: 1,000.")
+    expect lines.last()
+      == "Renew at 1 seat (now 1,000,000,000), 16666666h 40m idle timeout (now 16666666h 40m)."
+  })
+}
+
+fn expect_refused(options: Str, problem: Str) {
+  with_tool(() => {
+    ran = run_command("licenses log {options}")
+    expect (ran.exit_code, ran.stdout) == (2, "")
+    expect ran.stderr.lines()[0].contains(problem)
+  })
+}
+
+test "a renewal's option is named if it has a bad value, or no target" with scenarios {
+  (options, problem) = each(
+    ("--target 100.01%", "--target"),
+    ("--target -1", "--target"),
+    ("--target", "--target"),
+    ("--target 0 --cut-offs 1.5", "--cut-offs"),
+    ("--target 0 --offer 20,0", "--offer"),
+    ("--cut-offs 10%", "--cut-offs needs --target"),
+    ("--offer 20", "--offer needs --target"),
+  )
+
+  expect_refused(options, problem)
+}
