@@ -25,9 +25,15 @@ data Options {
   target: Limit?,           // recommend a license with at most this many lockouts, as in 5 or 0.5%
   cut_offs: Limit?,         // the most cut-offs for a shorter timeout to qualify (10% by default)
   offer: Offer?,            // the timeouts on offer (60,45,30,20,15,10,5 by default)
+  csv: Bool,                // print one row for each firm's renewal, in place of the report
 }
   where target is not none or cut_offs is none, "--cut-offs needs --target",
-    target is not none or offer is none, "--offer needs --target"
+    target is not none or offer is none, "--offer needs --target",
+    target is not none or not csv, "--csv needs --target",
+    not (csv and details), "--csv can't be used with --details",
+    not (csv and timeline), "--csv can't be used with --timeline",
+    not csv or add_seats is none, "--csv can't be used with --add-seats",
+    not csv or timeout is none, "--csv can't be used with --timeout"
 
 Options is cli.Cli {
   licenses as "LICENSES",
@@ -45,9 +51,12 @@ fn Options.renewal_terms(self) -> Terms? {
 
 fn describe(name: Str, take firm: Firm, options: Options) -> Text {
   past = History(firm, Thresholds { retry_gap: options.retry_gap, idle_after: options.idle_after })
+  asked = options.renewal_terms()
+  if options.csv and asked is some(wanted) { return recommendation.csv_row(name, past, wanted) }
+
   var text = report.summary(name, past)
   text += comparison.compare(past, options.add_seats, options.timeout)
-  if options.renewal_terms() is some(wanted) { text += recommendation.describe(past, wanted) }
+  if asked is some(wanted) { text += recommendation.describe(past, wanted) }
   if options.details { text += details.cases(past, options.idle_after) }
   if options.timeline { text += details.timeline(past) }
   text
@@ -68,9 +77,10 @@ fn run(options: Options) -> u8 {
   }
 
   io.with_stdout(add => {
+    if options.csv { add(recommendation.csv_header) }
     for i, name in licensed.keys().sorted() {
       firm = licensed.swap_remove(name) else panic("the name is one of the keys")
-      if i > 0 { add("\n") }
+      if i > 0 and not options.csv { add("\n") }
       add(describe(name, firm, options))
     }
   })

@@ -1,7 +1,8 @@
 // These tests run the real main on a simulated machine.
 import server/scenarios { CommandResult, run_command, write_file }
 import ./events { Instant, Kind }
-import ./helpers { Person, plain_lines }
+import ./helpers { Person, firm_of, plain_lines }
+import ./messy { Entry, FewMinutes, SmallLicense, rows_of }
 import ./publisher { FewSeats, Move, Truth, serve, timeout_minutes }
 
 const sample_licenses: Str = embed "../sample/licenses.csv"
@@ -548,7 +549,116 @@ test "a renewal's option is named if it has a bad value, or no target" with scen
     ("--target 0 --offer 20,0", "--offer"),
     ("--cut-offs 10%", "--cut-offs needs --target"),
     ("--offer 20", "--offer needs --target"),
+    ("--csv", "--csv needs --target"),
   )
 
   expect_refused(options, problem)
+}
+
+test "--csv is refused beside an option that only the report uses" with scenarios {
+  (other, value) =
+    each(("--details", ""), ("--timeline", ""), ("--add-seats", "1"), ("--timeout", "5m"))
+  expect_refused("--target 0 --csv {other} {value}", "--csv can't be used with {other}")
+}
+
+fn csv_result(rows: Str) -> CommandResult {
+  columns = "firm,seats,timeout_minutes,visits,lockouts,free_seat_refusals,"
+    + "new_seats,new_timeout_minutes,new_lockouts,new_cut_offs,check_log"
+  CommandResult { stdout: "{columns}\n{rows}\n" }
+}
+
+test "--csv prints a row for each firm in place of the report" with scenarios {
+  (limits, abbott) = each(
+    ("--target 0", "Abbott & Cole,2,30,4,1,1,3,30,0,0,no"),
+    ("--target 33.33% --cut-offs 25%", "Abbott & Cole,2,30,4,1,1,2,30,1,0,no"),
+  )
+
+  with_tool(() => {
+    expect run_command("licenses log {limits} --csv")
+      == csv_result("{abbott}\n\"Birch, Dunn LLP\",1,20,3,1,0,2,20,0,0,no")
+  })
+}
+
+test "the CSV has firms with no visits, and marks those whose log needs checking" with scenarios {
+  licenses = """
+    firm,seats,timeout_minutes
+    Roomy,1000000000,90
+    Quiet,3,30
+    Late,1,30
+    "The ""New"" Firm",2,15
+    """
+
+  log = """
+    time,firm,reader,event
+    2026-11-02T09:00:00Z,Roomy,ann,sign_in
+    2026-11-02T09:20:00Z,Roomy,bob,sign_in
+    2026-11-02T09:25:00Z,Roomy,bob,sign_out
+    2026-11-02T09:00:00Z,Quiet,dee,refusal
+    2026-11-02T09:00:00Z,Late,ann,sign_in
+    2026-11-02T09:31:00Z,Late,bob,refusal
+    2026-11-02T09:32:00Z,Late,ann,timeout
+    """
+
+  rows = """
+    Late,1,30,2,1,0,1,30,0,0,yes
+    Quiet,3,30,0,0,1,,,,,no
+    Roomy,1000000000,90,2,0,0,1,20,0,0,no
+    "The ""New"" Firm",2,15,0,0,0,,,,,no
+    """
+
+  with_tool(() => {
+    write_file("four", licenses)
+    expect run_command("four --target 0 --csv", input: log) == csv_result(rows)
+  })
+}
+
+test "the CSV keeps a name as it is, and quotes it only if it has to" with scenarios {
+  name = each("O'Neil; Park", "=Law", "007", "Åberg\tLaw", "\"Two\nlines\"", "\"Two\rlines\"")
+  with_tool(() => {
+    write_file("odd", "firm,seats,timeout_minutes\n{name},1,30\n")
+    expect run_command("odd --target 0 --csv", input: header)
+      == csv_result("{name},1,30,0,0,0,,,,,no")
+  })
+}
+
+// The words that follow a label in the report.
+fn figures_after(lines: [Text], label: Str) -> List<Text> {
+  line = lines.first_where(line => line.starts_with(label)) else panic("the report has that line")
+  line.trim_prefix(label).words().map(word => "{word}")
+}
+
+// A row of Replay or Renewal ends with its seats, its timeout and four counts.
+fn table_row(line: Str) -> List<Text>? {
+  cells = line.words().list().last_items(6).map(word => "{word}")
+  if cells.count(cell => cell.to_int() is not none) == 5 { cells } else { none }
+}
+
+test "a license has the same figures under Replay, under Renewal and in the CSV" (
+  entries: List<Entry>,
+  license: SmallLicense,
+  target: FewSeats,
+  offered: FewMinutes,
+) with scenarios {
+  rows = rows_of([Entry { pause: 0, person: :ann, kind: :sign_in }] + entries)
+  log = header + exported("Acme", firm_of(rows, license.license()))
+  command = "small --target {target - 1} --cut-offs 50% --offer {offered} --retry-gap 2m"
+  with_tool(() => {
+    write_file("small", "firm,seats,timeout_minutes\nAcme,{license.seats},{license.minutes}\n")
+    lines = printed("{command} --timeout {offered}m", log)
+    shown = lines.filter_map(line => table_row(line))
+    expect shown.size == if offered < license.minutes { 5 } else { 4 }
+    for row in shown {
+      expect shown.all(other => other[..2] != row[..2] or other == row)
+    }
+
+    best = figures_after(lines, "Recommended")
+    logged = ["Visits:", "Lockouts", "Refusals while a seat was free"].map(
+      label => "{figures_after(lines, label)[0].trim_suffix(".")}"
+    )
+    check_log = if lines.has("Check the log") { "yes" } else { "no" }
+    expect run_command("{command} --csv", input: log) == csv_result(
+      "Acme,{license.seats},{license.minutes},{logged.join(",")},"
+        + "{best[0]},{best[1].trim_suffix("m")},{best[2]},{best[4]},{check_log}"
+    )
+  })
 }

@@ -1,8 +1,10 @@
-// Writes out a firm's renewal.
+// Writes out a firm's renewal, as a section of its report or as a row of CSV.
+import csv
 import ./comparison
 import ./firms { License }
 import ./history { History }
 import ./renewal { Candidate, Renewal }
+import ./report
 import ./terms { Terms }
 import ./wording { duration, number, section }
 
@@ -28,4 +30,32 @@ fn label(planned: Renewal, candidate: Candidate, best: Candidate) -> Text {
 fn advice(best: License, current: License) -> Text {
   "Renew at {best.seats.with_noun("seat", "seats")} (now {number(current.seats)}), "
     + "{duration(best.timeout)} idle timeout (now {duration(current.timeout)})."
+}
+
+pub const csv_header: Text = "firm,seats,timeout_minutes,visits,lockouts,free_seat_refusals,"
+  + "new_seats,new_timeout_minutes,new_lockouts,new_cut_offs,check_log\n"
+
+pub fn csv_row(name: Str, past: History, wanted: Terms) -> Text {
+  logged = [
+    past.license.seats,
+    past.license.timeout.seconds() / 60,
+    past.count_visits(),
+    past.count_lockouts(),
+    past.count_refusals(:seat_free),
+  ]
+
+  var row = csv.Writer.for_programs(',', line_ending: :lf)
+  row.write_cell(name)
+  for figure in logged { row.write_cell("{figure}") }
+  for cell in new_cells(past, wanted) { row.write_cell(cell) }
+  row.write_cell(if report.warnings(past).is_empty() { "no" } else { "yes" })
+  row.take_text()
+}
+
+fn new_cells(past: History, wanted: Terms) -> List<Text> {
+  planned = renewal.plan(past, wanted) else return ["", "", "", ""]
+  Candidate { license, outcome } = planned.recommended()
+  [license.seats, license.timeout.seconds() / 60, outcome.lockouts, outcome.cut_offs].map(
+    figure => "{figure}"
+  )
 }

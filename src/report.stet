@@ -52,7 +52,7 @@ fn refusals(past: History) -> Text {
 }
 
 // Signs that the log is incomplete, or that the license isn't the one that the server enforced.
-fn warnings(past: History) -> List<Text> {
+pub fn warnings(past: History) -> List<Text> {
   var found = List<Text>()
   if past.missing_sign_ins > 0 {
     found.push("Sessions that begin with a page request: {number(past.missing_sign_ins)}")
