@@ -28,10 +28,11 @@ pub fn Visit.deadline(self, due: Moment) -> Instant {
   }
 }
 
+// In order of arrival.
 pub fn visits(past: History) -> List<Visit> {
   var found = List<Visit>()
   for id, reader in past.readers { found.append(visits_by(id, reader)) }
-  found
+  found.sorted_by(visit => visit.asks[0])
 }
 
 fn visits_by(id: ReaderId, reader: Reader) -> List<Visit> {

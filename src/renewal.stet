@@ -1,8 +1,10 @@
 // Finds the license to offer a firm at its renewal.
+import parallel
+import ./demand { Visit }
 import ./events { Period }
 import ./firms { License }
 import ./history { History }
-import ./replay { Outcome }
+import ./replay { Outcome, Timing }
 import ./terms { Offer, Terms }
 
 // A timeout, with the fewest seats that meet the target under it.
@@ -21,11 +23,15 @@ pub fn plan(past: History, wanted: Terms) -> Renewal? {
   if visits == 0 { return none }
   target = wanted.lockouts.allowed(visits)
   timeouts = timeouts_to_try(past.license.timeout, wanted.offer)
+  asked = demand.visits(past)
   Renewal {
     current: past.license,
     lockouts_allowed: target,
     cut_offs_allowed: wanted.cut_offs.allowed(visits),
-    candidates: timeouts.map(timeout => fewest_seats(past, timeout, target)),
+    candidates: parallel.map(
+      timeouts,
+      timeout => fewest_seats(asked, Timing(past, timeout), target),
+    ),
   }
 }
 
@@ -38,17 +44,17 @@ fn timeouts_to_try(own: Period, offer: Offer) -> List<Period> {
 
 // Fewer seats can mean fewer lockouts, by merging them, so a binary search won't do. This takes
 // away one seat at a time, starting from as many as the readers would ever fill.
-fn fewest_seats(past: History, timeout: Period, target: Int) -> Candidate {
-  var outcome = replay.run(past, License { seats: Size.largest(), timeout })
+fn fewest_seats(visits: [Visit], timing: Timing, target: Int) -> Candidate {
+  var outcome = replay.play(visits, timing, Size.largest())
   var seats = max(outcome.peak, 1)
   while seats > 1 {
-    with_fewer = replay.run(past, License { seats: seats - 1, timeout })
+    with_fewer = replay.play(visits, timing, seats - 1)
     if with_fewer.lockouts > target { break }
     seats -= 1
     outcome = with_fewer
   }
 
-  Candidate { license: License { seats, timeout }, outcome }
+  Candidate { license: License { seats, timeout: timing.timeout }, outcome }
 }
 
 pub fn Renewal.qualifies(self, candidate: Candidate) -> Bool {

@@ -23,11 +23,16 @@ data Cursor {
   head_start: Duration = 0s,  // how much sooner the reader got in than they did in the log
 }
 
+// How long things last in a replay, whatever the number of seats.
+pub data Timing { timeout: Period, typical_stay: Duration?, retry_gap: Period }
+
+pub fn Timing.new(past: History, timeout: Period) -> Timing {
+  Timing { timeout, typical_stay: demand.typical_stay(past, timeout), retry_gap: past.retry_gap }
+}
+
 type Replay {
   seating: Seating,
-  timeout: Period,
-  typical_stay: Duration?,
-  retry_gap: Period,
+  timing: Timing,
   last_refusals: Map<ReaderId, Moment> = Map(),  // for those who haven't got in since
   outcome: Outcome = Outcome {},
 }
@@ -39,23 +44,36 @@ pub fn run(past: History, license: License) -> Outcome {
   // A license that never fills up locks nobody out.
   claim if result.lockouts > 0 { result.peak == license.seats }
 
-  visits = demand.visits(past)
-  var replay = Replay {
-    seating: Seating(license.seats),
-    timeout: license.timeout,
-    typical_stay: demand.typical_stay(past, license.timeout),
-    retry_gap: past.retry_gap,
-  }
+  play(demand.visits(past), Timing(past, license.timeout), license.seats)
+}
 
-  arrivals = List.filled_by(visits.size, i => Cursor { at: visits[i].asks[0], visit: i })
-  var pending = Heap.of(arrivals, is_sooner)
-  while pending.pop(is_sooner) is some(cursor) {
-    invariant if replay.outcome.lockouts > 0 { replay.seating.peak == license.seats }
+// The part of `run` that has to be done again for each number of seats.
+pub fn play(visits: [Visit], timing: Timing, seats: Size) -> Outcome {
+  claim result.peak <= seats
+  claim if result.lockouts > 0 { result.peak == seats }
 
-    if replay.step(visits[cursor.visit], cursor) is some(next) { pending.push(next, is_sooner) }
+  var replay = Replay { seating: Seating(seats), timing }
+  var agenda = Agenda {}
+  while agenda.pop(visits) is some(cursor) {
+    invariant if replay.outcome.lockouts > 0 { replay.seating.peak == seats }
+
+    if replay.step(visits[cursor.visit], cursor) is some(next) { agenda.push(next) }
   }
 
   Outcome { ..replay.outcome, peak: replay.seating.peak }
+}
+
+// The steps that are still to come. Only visits that have begun are in the heap, to keep it small.
+type Agenda { arrived: Size = 0, begun: Heap<Cursor> = Heap() }
+
+fn Agenda.push(edit self, cursor: Cursor) { @begun.push(cursor, is_sooner) }
+
+fn Agenda.pop(edit self, visits: [Visit]) -> Cursor? {
+  visit = visits.get(@arrived) else return @begun.pop(is_sooner)
+  arrival = Cursor { at: visit.asks[0], visit: @arrived }
+  if @begun.peek() is some(first) and is_sooner(first, arrival) { return @begun.pop(is_sooner) }
+  @arrived += 1
+  arrival
 }
 
 // Lines only order the events that were logged at one time. So a step that was moved up comes after
@@ -121,9 +139,9 @@ fn Replay.step(edit self, visit: Visit, current: Cursor) -> Cursor? {
 
 fn Replay.ask(edit self, visit: Visit, edit cursor: Cursor) {
   stay = if visit.was_unserved() {
-    @typical_stay else panic("a firm with no sessions locks nobody out")
+    @timing.typical_stay else panic("a firm with no sessions locks nobody out")
   } else {
-    @timeout
+    @timing.timeout
   }
 
   answer = @seating.hold(visit.reader, visit.deadline(cursor.at.time + stay))
@@ -131,7 +149,8 @@ fn Replay.ask(edit self, visit: Visit, edit cursor: Cursor) {
 
   // A wait lasts through the rest of its visit, and into the next if that's a quick retry.
   is_waiting = cursor.status == :locked_out
-    or (@last_refusals.get(visit.reader) is some(last) and cursor.at.time - last <= @retry_gap)
+    or (@last_refusals.get(visit.reader) is some(last)
+      and cursor.at.time - last <= @timing.retry_gap)
 
   // A lockout counts as given up until its reader gets in.
   if answer == :refused {
