@@ -1,28 +1,33 @@
 // A firm's seats during a replay. This is the only place where a replayed reader can get one.
-import sorted { SortedMap }
 import ./events { Instant }
 
 // A reader's position in their firm's list.
 pub type ReaderId = Size
 
+// When to look at a reader's seat again. They may have kept it for longer by then, or given it up.
+data Reminder { at: Instant, reader: ReaderId }
+
+fn is_sooner(a: Reminder, b: Reminder) -> Bool { a.at < b.at }
+
 pub type Seating {
   pub readonly seats: Size,
   pub readonly peak: Size,
-  pub readonly holders: Map<ReaderId, Instant>,   // when each one's seat times out
-  deadlines: SortedMap<(Instant, ReaderId), ()>,  // the same, soonest first
+  pub readonly holders: Map<ReaderId, Instant>,  // when each one's seat times out
+  reminders: Heap<Reminder>,
 }
   // Replayed occupancy never exceeds the seat count.
   claim @holders.size <= @peak <= @seats
-  claim @deadlines.is_valid()
-  claim every reader, deadline in @holders { @deadlines.has((deadline, reader)) }
-  claim every due in @deadlines.entries() { @holders.get(due.key.1) == due.key.0 }
+  claim is_heap(@reminders.items(), is_sooner)
+  claim every reader, deadline in @holders {
+    any reminder in @reminders.items() { reminder.reader == reader and reminder.at <= deadline }
+  }
 
 pub type Answer = still_seated | newly_seated | refused
 
 pub fn Seating.new(seats: Size) -> Seating {
   claim result.seats == seats and result.holders.is_empty()
 
-  Seating { seats, peak: 0, holders: Map(), deadlines: SortedMap.new() }
+  Seating { seats, peak: 0, holders: Map(), reminders: Heap() }
 }
 
 pub fn Seating.time_out(edit self, now: Instant) {
@@ -37,10 +42,14 @@ pub fn Seating.time_out(edit self, now: Instant) {
     }
   }
 
-  while @deadlines.first() is some(soonest) {
-    (deadline, reader) = soonest.key
-    if deadline > now { return }
-    @release(reader)
+  while @reminders.peek() is some(soonest) and soonest.at <= now {
+    reader = soonest.reader
+    if @holders.get(reader) is some(deadline) and deadline > now {
+      @reminders.replace_first(Reminder { at: deadline, reader }, is_sooner)
+    } else {
+      @release(reader)
+      @reminders.pop(is_sooner)
+    }
   }
 }
 
@@ -56,13 +65,20 @@ pub fn Seating.hold(edit self, reader: ReaderId, deadline: Instant) -> Answer {
     other == reader or @holders.get(other) == (old @holders).get(other)
   }
 
-  was_seated = @holders.has(reader)
-  if not was_seated and @holders.size == @seats { return :refused }
-  @release(reader)
+  if edit @holders.get(reader) is some(due) {
+    if deadline < due {
+      @reminders.push(Reminder { at: deadline, reader }, is_sooner)
+    }
+
+    due = deadline
+    return :still_seated
+  }
+
+  if @holders.size == @seats { return :refused }
   @holders[reader] = deadline
-  _ = @deadlines.put((deadline, reader), ())
+  @reminders.push(Reminder { at: deadline, reader }, is_sooner)
   @peak = max(@peak, @holders.size)
-  if was_seated { :still_seated } else { :newly_seated }
+  :newly_seated
 }
 
 pub fn Seating.release(edit self, reader: ReaderId) {
@@ -74,5 +90,5 @@ pub fn Seating.release(edit self, reader: ReaderId) {
     other == reader or @holders.get(other) == (old @holders).get(other)
   }
 
-  if @holders.swap_remove(reader) is some(deadline) { _ = @deadlines.remove((deadline, reader)) }
+  _ = @holders.swap_remove(reader)
 }

@@ -15,3 +15,15 @@ test "one seat passes from reader to reader" {
   expect seating.hold(0, instant(75)) == :newly_seated
   expect seating.peak == 1
 }
+
+test "a seat times out at its latest deadline, even if that's sooner than the last" {
+  var seating = Seating(1)
+  expect seating.hold(0, instant(30)) == :newly_seated
+  expect seating.hold(0, instant(10)) == :still_seated
+
+  seating.time_out(instant(10))
+  expect seating.hold(0, instant(40)) == :newly_seated
+
+  seating.time_out(instant(39))
+  expect seating.hold(1, instant(69)) == :refused
+}
