@@ -1,8 +1,9 @@
 // Compares adding seats with shortening the timeout.
+import ./demand { Demand }
 import ./events { Period }
 import ./firms { License, Seats }
 import ./history { History }
-import ./replay { Outcome }
+import ./replay { Outcome, Timing }
 import ./wording { columns, duration, number, section }
 
 // The defaults scale with the firm: a tenth more seats, rounded up, and half the timeout.
@@ -10,9 +11,11 @@ pub fn compare(past: History, add_seats: Seats?, timeout: Period?) -> Text {
   current = past.license
   bigger = License { ..current, seats: current.seats + (add_seats else current.seats.ceil_div(10)) }
   retimed = License { ..current, timeout: timeout else (current.timeout / 2) }
-  unchanged = replay.run(past, current)
-  with_seats = replay.run(past, bigger)
-  with_timeout = replay.run(past, retimed)
+  asked = Demand(past)
+  timing = Timing(past, current.timeout)
+  unchanged = replay.play(asked, timing, current.seats)
+  with_seats = replay.play(asked, timing, bigger.seats)
+  with_timeout = replay.play(asked, Timing(past, retimed.timeout), retimed.seats)
   rows: List<List<Text>> = [
     row("As licensed", current, unchanged),
     row("More seats", bigger, with_seats),

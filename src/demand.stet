@@ -28,11 +28,25 @@ pub fn Visit.deadline(self, due: Moment) -> Instant {
   }
 }
 
-// In order of arrival.
-pub fn visits(past: History) -> List<Visit> {
-  var found = List<Visit>()
-  for id, reader in past.readers { found.append(visits_by(id, reader)) }
-  found.sorted_by(visit => visit.asks[0])
+// One of a visit's asks or, after the last of them, its sign-out.
+pub data Step { at: Instant, visit: Size, index: Size }
+
+// Both lists are in the log's order.
+pub data Demand { visits: List<Visit>, steps: List<Step> }
+
+pub fn Demand.new(past: History) -> Demand {
+  var visits = List<Visit>(), steps = List<Step>()
+  for id, reader in past.readers { visits.append(visits_by(id, reader)) }
+  visits.sort_by(visit => visit.asks[0])
+  for i, visit in visits {
+    for index, at in visit.asks { steps.push(Step { at, visit: i, index }) }
+    if visit.sign_out is some(at) { steps.push(Step { at, visit: i, index: visit.asks.size }) }
+  }
+
+  steps.sort_by(step => step.at)
+
+  // The copy puts the asks in order in memory too, which saves each replay a cache miss per visit.
+  Demand { visits: copy visits[..], steps }
 }
 
 fn visits_by(id: ReaderId, reader: Reader) -> List<Visit> {

@@ -1,6 +1,6 @@
 // Finds the license to offer a firm at its renewal.
 import parallel
-import ./demand { Visit }
+import ./demand { Demand }
 import ./events { Period }
 import ./firms { License }
 import ./history { History }
@@ -23,7 +23,7 @@ pub fn plan(past: History, wanted: Terms) -> Renewal? {
   if visits == 0 { return none }
   target = wanted.lockouts.allowed(visits)
   timeouts = timeouts_to_try(past.license.timeout, wanted.offer)
-  asked = demand.visits(past)
+  asked = Demand(past)
   Renewal {
     current: past.license,
     lockouts_allowed: target,
@@ -44,11 +44,11 @@ fn timeouts_to_try(own: Period, offer: Offer) -> List<Period> {
 
 // Fewer seats can mean fewer lockouts, by merging them, so a binary search won't do. This takes
 // away one seat at a time, starting from as many as the readers would ever fill.
-fn fewest_seats(visits: [Visit], timing: Timing, target: Int) -> Candidate {
-  var outcome = replay.play(visits, timing, Size.largest())
+fn fewest_seats(asked: Demand, timing: Timing, target: Int) -> Candidate {
+  var outcome = replay.play(asked, timing, Size.largest())
   var seats = max(outcome.peak, 1)
   while seats > 1 {
-    with_fewer = replay.play(visits, timing, seats - 1)
+    with_fewer = replay.play(asked, timing, seats - 1)
     if with_fewer.lockouts > target { break }
     seats -= 1
     outcome = with_fewer

@@ -1,5 +1,5 @@
 // Plays a firm's demand again, under a license of your choice.
-import ./demand { Visit }
+import ./demand { Demand, Step, Visit }
 import ./events { Instant, Period }
 import ./firms { License }
 import ./history { History }
@@ -44,36 +44,54 @@ pub fn run(past: History, license: License) -> Outcome {
   // A license that never fills up locks nobody out.
   claim if result.lockouts > 0 { result.peak == license.seats }
 
-  play(demand.visits(past), Timing(past, license.timeout), license.seats)
+  play(Demand(past), Timing(past, license.timeout), license.seats)
 }
 
 // The part of `run` that has to be done again for each number of seats.
-pub fn play(visits: [Visit], timing: Timing, seats: Size) -> Outcome {
+pub fn play(asked: Demand, timing: Timing, seats: Size) -> Outcome {
   claim result.peak <= seats
   claim if result.lockouts > 0 { result.peak == seats }
 
   var replay = Replay { seating: Seating(seats), timing }
-  var agenda = Agenda {}
-  while agenda.pop(visits) is some(cursor) {
+  var agenda = Agenda(asked.visits.size)
+  while agenda.pop(asked.steps) is some(cursor) {
     invariant if replay.outcome.lockouts > 0 { replay.seating.peak == seats }
 
-    if replay.step(visits[cursor.visit], cursor) is some(next) { agenda.push(next) }
+    if replay.step(asked.visits[cursor.visit], cursor) is some(next) { agenda.push(next) }
   }
 
   Outcome { ..replay.outcome, peak: replay.seating.peak }
 }
 
-// The steps that are still to come. Only visits that have begun are in the heap, to keep it small.
-type Agenda { arrived: Size = 0, begun: Heap<Cursor> = Heap() }
+// The steps that are still to come. Most keep their place in the log, so only those that were moved
+// up have to be put in order.
+type Agenda {
+  passed: Size = 0,  // how many of the log's steps are behind us
+  // the step that each visit will take, or last took, at its logged time
+  awaited: List<(Size, Status)>,
+  moved: Heap<Cursor> = Heap(),
+}
 
-fn Agenda.push(edit self, cursor: Cursor) { @begun.push(cursor, is_sooner) }
+fn Agenda.new(visits: Size) -> Agenda { Agenda { awaited: List.filled(visits, (0, :arriving)) } }
 
-fn Agenda.pop(edit self, visits: [Visit]) -> Cursor? {
-  visit = visits.get(@arrived) else return @begun.pop(is_sooner)
-  arrival = Cursor { at: visit.asks[0], visit: @arrived }
-  if @begun.peek() is some(first) and is_sooner(first, arrival) { return @begun.pop(is_sooner) }
-  @arrived += 1
-  arrival
+fn Agenda.push(edit self, cursor: Cursor) {
+  if cursor.head_start == 0s {
+    @awaited[cursor.visit] = (cursor.step, cursor.status)
+  } else {
+    @moved.push(cursor, is_sooner)
+  }
+}
+
+fn Agenda.pop(edit self, logged: [Step]) -> Cursor? {
+  while logged.get(@passed) is some(next) {
+    (step, status) = @awaited[next.visit]
+    cursor = Cursor { at: next.at, visit: next.visit, step, status }
+    if @moved.peek() is some(first) and is_sooner(first, cursor) { break }
+    @passed += 1
+    if step == next.index { return cursor }
+  }
+
+  @moved.pop(is_sooner)
 }
 
 // Lines only order the events that were logged at one time. So a step that was moved up comes after
