@@ -32,7 +32,7 @@ pub fn Visit.deadline(self, due: Moment) -> Instant {
 pub data Step { at: Instant, visit: Size, index: Size }
 
 // Both lists are in the log's order.
-pub data Demand { visits: List<Visit>, steps: List<Step> }
+pub data Demand { readers: Size, visits: List<Visit>, steps: List<Step> }
 
 pub fn Demand.new(past: History) -> Demand {
   var visits = List<Visit>(), steps = List<Step>()
@@ -46,7 +46,7 @@ pub fn Demand.new(past: History) -> Demand {
   steps.sort_by(step => step.at)
 
   // The copy puts the asks in order in memory too, which saves each replay a cache miss per visit.
-  Demand { visits: copy visits[..], steps }
+  Demand { readers: past.readers.size, visits: copy visits[..], steps }
 }
 
 fn visits_by(id: ReaderId, reader: Reader) -> List<Visit> {

@@ -33,7 +33,7 @@ pub fn Timing.new(past: History, timeout: Period) -> Timing {
 type Replay {
   seating: Seating,
   timing: Timing,
-  last_refusals: Map<ReaderId, Moment> = Map(),  // for those who haven't got in since
+  last_refusals: List<Moment?>,  // for those who haven't got in since
   outcome: Outcome = Outcome {},
 }
 
@@ -52,7 +52,12 @@ pub fn play(asked: Demand, timing: Timing, seats: Size) -> Outcome {
   claim result.peak <= seats
   claim if result.lockouts > 0 { result.peak == seats }
 
-  var replay = Replay { seating: Seating(seats), timing }
+  var replay = Replay {
+    seating: Seating(seats, asked.readers),
+    timing,
+    last_refusals: List.filled(asked.readers, none),
+  }
+
   var agenda = Agenda(asked.visits.size)
   while agenda.pop(asked.steps) is some(cursor) {
     invariant if replay.outcome.lockouts > 0 { replay.seating.peak == seats }
@@ -109,8 +114,9 @@ fn Cursor.now(self) -> Instant {
 }
 
 spec fn is_full_without(seating: Seating, reader: ReaderId, now: Instant) -> Bool {
-  seating.holders.size == seating.seats
-    and every holder, deadline in seating.holders { holder != reader and deadline > now }
+  seating.held == seating.seats and every holder, deadline in seating.deadlines {
+    if deadline is some(due) { holder != reader and due > now }
+  }
 }
 
 // Takes one step of a visit, and returns the next if there is one.
@@ -123,15 +129,14 @@ fn Replay.step(edit self, visit: Visit, current: Cursor) -> Cursor? {
   }
 
   // Nobody else gains a seat, keeps one past its deadline, or loses one before it.
-  claim every other: ReaderId {
-    deadline = (old @seating.holders).get(other)
+  claim every other, deadline in old @seating.deadlines {
     other == visit.reader
-      or @seating.holders.get(other)
+      or @seating.deadlines[other]
         == if deadline is some(due) and due > current.now() { deadline } else { none }
   }
 
   // A reader who asks gets a seat unless the house is full, and one who signs out gives theirs up.
-  claim @seating.holders.has(visit.reader)
+  claim (@seating.deadlines[visit.reader] is not none)
     == (current.step != visit.asks.size
       and not is_full_without(@seating, visit.reader, current.now()))
 
@@ -167,8 +172,7 @@ fn Replay.ask(edit self, visit: Visit, edit cursor: Cursor) {
 
   // A wait lasts through the rest of its visit, and into the next if that's a quick retry.
   is_waiting = cursor.status == :locked_out
-    or (@last_refusals.get(visit.reader) is some(last)
-      and cursor.at.time - last <= @timing.retry_gap)
+    or (@last_refusals[visit.reader] is some(last) and cursor.at.time - last <= @timing.retry_gap)
 
   // A lockout counts as given up until its reader gets in.
   if answer == :refused {
@@ -181,7 +185,7 @@ fn Replay.ask(edit self, visit: Visit, edit cursor: Cursor) {
     cursor.status = :locked_out
   } else {
     if is_waiting { @outcome.gave_up -= 1 }
-    _ = @last_refusals.swap_remove(visit.reader)
+    @last_refusals[visit.reader] = none
     cursor.status = :seated
   }
 }

@@ -7,44 +7,47 @@ pub type ReaderId = Size
 // When to look at a reader's seat again. They may have kept it for longer by then, or given it up.
 data Reminder { at: Instant, reader: ReaderId }
 
-fn is_sooner(a: Reminder, b: Reminder) -> Bool { a.at < b.at }
+fn is_sooner(a: Reminder, b: Reminder) -> Bool {
+  if a.at.time != b.at.time { a.at.time < b.at.time } else { a.at.line < b.at.line }
+}
 
 pub type Seating {
   pub readonly seats: Size,
+  pub readonly held: Size,
   pub readonly peak: Size,
-  pub readonly holders: Map<ReaderId, Instant>,  // when each one's seat times out
+  pub readonly deadlines: List<Instant?>,  // when each reader's seat times out, if they hold one
   reminders: Heap<Reminder>,
 }
   // Replayed occupancy never exceeds the seat count.
-  claim @holders.size <= @peak <= @seats
+  claim @held == @deadlines.count(deadline => deadline is not none)
+  claim @held <= @peak <= @seats
   claim is_heap(@reminders.items(), is_sooner)
-  claim every reader, deadline in @holders {
-    any reminder in @reminders.items() { reminder.reader == reader and reminder.at <= deadline }
+  claim every reader, deadline in @deadlines {
+    if deadline is some(due) {
+      any reminder in @reminders.items() { reminder.reader == reader and reminder.at <= due }
+    }
   }
 
 pub type Answer = still_seated | newly_seated | refused
 
-pub fn Seating.new(seats: Size) -> Seating {
-  claim result.seats == seats and result.holders.is_empty()
+pub fn Seating.new(seats: Size, readers: Size) -> Seating {
+  claim result.seats == seats and result.held == 0
 
-  Seating { seats, peak: 0, holders: Map(), reminders: Heap() }
+  Seating { seats, held: 0, peak: 0, deadlines: List.filled(readers, none), reminders: Heap() }
 }
 
 pub fn Seating.time_out(edit self, now: Instant) {
   claim @seats == old @seats
 
   // Every seat that's due is freed, and no other.
-  claim every reader: ReaderId {
-    if (old @holders).get(reader) is some(deadline) and deadline > now {
-      @holders.get(reader) == deadline
-    } else {
-      not @holders.has(reader)
-    }
+  claim @deadlines.size == old @deadlines.size
+  claim every reader, deadline in old @deadlines {
+    @deadlines[reader] == if deadline is some(due) and due > now { deadline } else { none }
   }
 
   while @reminders.peek() is some(soonest) and soonest.at <= now {
     reader = soonest.reader
-    if @holders.get(reader) is some(deadline) and deadline > now {
+    if @deadlines[reader] is some(deadline) and deadline > now {
       @reminders.replace_first(Reminder { at: deadline, reader }, is_sooner)
     } else {
       @release(reader)
@@ -56,16 +59,18 @@ pub fn Seating.time_out(edit self, now: Instant) {
 // Gives the reader a seat until the deadline, if they have one or one is free.
 pub fn Seating.hold(edit self, reader: ReaderId, deadline: Instant) -> Answer {
   claim @seats == old @seats
-  claim (result == :refused) == (old @holders.size == @seats and not (old @holders).has(reader))
-  claim (result == :still_seated) == (old @holders).has(reader)
-  claim if result == :refused { not @holders.has(reader) } else { @holders.get(reader) == deadline }
+  claim (result == :refused) == (old @held == @seats and (old @deadlines)[reader] is none)
+  claim (result == :still_seated) == ((old @deadlines)[reader] is not none)
 
   // Nobody is pushed out to make room.
-  claim every other: ReaderId {
-    other == reader or @holders.get(other) == (old @holders).get(other)
-  }
+  claim @deadlines
+    == if result == :refused {
+      old @deadlines
+    } else {
+      (old @deadlines).with_item_at(reader, deadline)
+    }
 
-  if edit @holders.get(reader) is some(due) {
+  if edit @deadlines[reader] is some(due) {
     if deadline < due {
       @reminders.push(Reminder { at: deadline, reader }, is_sooner)
     }
@@ -74,10 +79,11 @@ pub fn Seating.hold(edit self, reader: ReaderId, deadline: Instant) -> Answer {
     return :still_seated
   }
 
-  if @holders.size == @seats { return :refused }
-  @holders[reader] = deadline
+  if @held == @seats { return :refused }
+  @deadlines[reader] = deadline
   @reminders.push(Reminder { at: deadline, reader }, is_sooner)
-  @peak = max(@peak, @holders.size)
+  @held += 1
+  @peak = max(@peak, @held)
   :newly_seated
 }
 
@@ -85,10 +91,7 @@ pub fn Seating.release(edit self, reader: ReaderId) {
   claim @seats == old @seats and @peak == old @peak
 
   // The reader's seat is freed, and no other.
-  claim not @holders.has(reader)
-  claim every other: ReaderId {
-    other == reader or @holders.get(other) == (old @holders).get(other)
-  }
+  claim @deadlines == (old @deadlines).with_item_at(reader, none)
 
-  _ = @holders.swap_remove(reader)
+  if @deadlines[reader].take() is not none { @held -= 1 }
 }

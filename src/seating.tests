@@ -1,7 +1,7 @@
 import ./helpers { instant }
 
 test "one seat passes from reader to reader" {
-  var seating = Seating(1)
+  var seating = Seating(1, readers: 2)
   expect seating.hold(0, instant(30)) == :newly_seated
   expect seating.hold(0, instant(40)) == :still_seated
 
@@ -17,7 +17,7 @@ test "one seat passes from reader to reader" {
 }
 
 test "a seat times out at its latest deadline, even if that's sooner than the last" {
-  var seating = Seating(1)
+  var seating = Seating(1, readers: 2)
   expect seating.hold(0, instant(30)) == :newly_seated
   expect seating.hold(0, instant(10)) == :still_seated
 
