@@ -17,15 +17,20 @@ pub type Seating {
   pub readonly peak: Size,
   pub readonly deadlines: List<Instant?>,  // when each reader's seat times out, if they hold one
   reminders: Heap<Reminder>,
+  // each reader's soonest reminder, which is the only one that's renewed
+  next_looks: List<Instant?>,
 }
   // Replayed occupancy never exceeds the seat count.
   claim @held == @deadlines.count(deadline => deadline is not none)
   claim @held <= @peak <= @seats
   claim is_heap(@reminders.items(), is_sooner)
+  claim @next_looks.size == @deadlines.size
+  claim every reader, look in @next_looks {
+    if look is some(at) { @reminders.items().has(Reminder { at, reader }) }
+  }
+
   claim every reader, deadline in @deadlines {
-    if deadline is some(due) {
-      any reminder in @reminders.items() { reminder.reader == reader and reminder.at <= due }
-    }
+    if deadline is some(due) { @next_looks[reader] is some(at) and at <= due }
   }
 
 pub type Answer = still_seated | newly_seated | refused
@@ -33,7 +38,14 @@ pub type Answer = still_seated | newly_seated | refused
 pub fn Seating.new(seats: Size, readers: Size) -> Seating {
   claim result.seats == seats and result.held == 0
 
-  Seating { seats, held: 0, peak: 0, deadlines: List.filled(readers, none), reminders: Heap() }
+  Seating {
+    seats,
+    held: 0,
+    peak: 0,
+    deadlines: List.filled(readers, none),
+    reminders: Heap(),
+    next_looks: List.filled(readers, none),
+  }
 }
 
 pub fn Seating.time_out(edit self, now: Instant) {
@@ -47,10 +59,14 @@ pub fn Seating.time_out(edit self, now: Instant) {
 
   while @reminders.peek() is some(soonest) and soonest.at <= now {
     reader = soonest.reader
-    if @deadlines[reader] is some(deadline) and deadline > now {
+    if @next_looks[reader] != soonest.at {
+      @reminders.pop(is_sooner)
+    } else if @deadlines[reader] is some(deadline) and deadline > now {
+      @next_looks[reader] = deadline
       @reminders.replace_first(Reminder { at: deadline, reader }, is_sooner)
     } else {
       @release(reader)
+      @next_looks[reader] = none
       @reminders.pop(is_sooner)
     }
   }
@@ -70,21 +86,20 @@ pub fn Seating.hold(edit self, reader: ReaderId, deadline: Instant) -> Answer {
       (old @deadlines).with_item_at(reader, deadline)
     }
 
-  if edit @deadlines[reader] is some(due) {
-    if deadline < due {
-      @reminders.push(Reminder { at: deadline, reader }, is_sooner)
-    }
-
-    due = deadline
-    return :still_seated
+  was_seated = @deadlines[reader] is not none
+  if not was_seated {
+    if @held == @seats { return :refused }
+    @held += 1
+    @peak = max(@peak, @held)
   }
 
-  if @held == @seats { return :refused }
   @deadlines[reader] = deadline
-  @reminders.push(Reminder { at: deadline, reader }, is_sooner)
-  @held += 1
-  @peak = max(@peak, @held)
-  :newly_seated
+  if not (@next_looks[reader] is some(at) and at <= deadline) {
+    @next_looks[reader] = deadline
+    @reminders.push(Reminder { at: deadline, reader }, is_sooner)
+  }
+
+  if was_seated { :still_seated } else { :newly_seated }
 }
 
 pub fn Seating.release(edit self, reader: ReaderId) {

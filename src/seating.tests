@@ -27,3 +27,16 @@ test "a seat times out at its latest deadline, even if that's sooner than the la
   seating.time_out(instant(39))
   expect seating.hold(1, instant(69)) == :refused
 }
+
+// If they piled up, renewing them would make a replay's time quadratic.
+test "a reader who keeps coming back is left with one reminder" {
+  var seating = Seating(1, readers: 1)
+  for now in 0..200 {
+    seating.time_out(instant(now))
+    seating.release(0)
+    stay = if now < 100 and now % 3 == 0 { 2 } else { 30 }
+    expect seating.hold(0, instant(now + stay)) == :newly_seated
+  }
+
+  expect seating.reminders.size == 1
+}
