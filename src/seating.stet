@@ -58,6 +58,12 @@ pub fn Seating.time_out(edit self, now: Instant) {
   }
 
   while @reminders.peek() is some(soonest) and soonest.at <= now {
+    invariant @deadlines.size == old @deadlines.size
+    invariant every holder, before in old @deadlines {
+      @deadlines[holder] == before
+        or (@deadlines[holder] is none and before is some(due) and due <= now)
+    }
+
     reader = soonest.reader
     if @next_looks[reader] != soonest.at {
       @reminders.pop(is_sooner)
