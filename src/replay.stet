@@ -1,4 +1,6 @@
 // Plays a firm's demand again, under a license of your choice.
+part proofs/replay
+
 import ./demand { Demand, Step, Visit }
 import ./events { Instant, Period }
 import ./firms { License }
@@ -188,4 +190,15 @@ fn Replay.ask(edit self, visit: Visit, edit cursor: Cursor) {
     @last_refusals[visit.reader] = none
     cursor.status = :seated
   }
+}
+
+// If a license never fills up, any other that has room for its peak gives the same replay.
+pub proof fn spare_seats_change_nothing(asked: Demand, timing: Timing, ample: Size, seats: Size) {
+  require play(asked, timing, ample) returns _, play(asked, timing, seats) returns _
+  require play(asked, timing, ample).peak <= min(seats, ample - 1)
+  claim play(asked, timing, seats) == play(asked, timing, ample)
+
+  passes = min(play.given(asked, timing, ample).passes(), play.given(asked, timing, seats).passes())
+  peak_never_falls(asked, timing, ample, passes, play.given(asked, timing, ample).passes())
+  stay_alike(asked, timing, ample, seats, passes)
 }

@@ -36,7 +36,8 @@ pub type Seating {
 pub type Answer = still_seated | newly_seated | refused
 
 pub fn Seating.new(seats: Size, readers: Size) -> Seating {
-  claim result.seats == seats and result.held == 0
+  claim result.seats == seats and result.peak == 0
+  claim result.deadlines.size == readers and result.deadlines.all(deadline => deadline is none)
 
   Seating {
     seats,
@@ -49,13 +50,12 @@ pub fn Seating.new(seats: Size, readers: Size) -> Seating {
 }
 
 pub fn Seating.time_out(edit self, now: Instant) {
-  claim @seats == old @seats
+  claim @seats == old @seats and @peak == old @peak
 
   // Every seat that's due is freed, and no other.
-  claim @deadlines.size == old @deadlines.size
-  claim every reader, deadline in old @deadlines {
-    @deadlines[reader] == if deadline is some(due) and due > now { deadline } else { none }
-  }
+  claim @deadlines == (old @deadlines).map(deadline => {
+    if deadline is some(due) and due > now { deadline } else { none }
+  })
 
   while @reminders.peek() is some(soonest) and soonest.at <= now {
     invariant @deadlines.size == old @deadlines.size
@@ -80,7 +80,7 @@ pub fn Seating.time_out(edit self, now: Instant) {
 
 // Gives the reader a seat until the deadline, if they have one or one is free.
 pub fn Seating.hold(edit self, reader: ReaderId, deadline: Instant) -> Answer {
-  claim @seats == old @seats
+  claim @seats == old @seats and @peak == max(old @peak, @held)
   claim (result == :refused) == (old @held == @seats and (old @deadlines)[reader] is none)
   claim (result == :still_seated) == ((old @deadlines)[reader] is not none)
 
