@@ -17,8 +17,34 @@ pub data Renewal {
   candidates: List<Candidate>,  // longest timeout first
 }
 
-// There's none for a firm with no visits.
+// What a candidate promises of the replay that has its timeout and this many seats.
+spec fn agrees_with(candidate: Candidate, seats: Size, outcome: Outcome, target: Int) -> Bool {
+  fewest = candidate.license.seats
+  fewest >= 1
+    and (if seats >= fewest { outcome.lockouts <= target })
+    and (if seats == fewest { outcome == candidate.outcome })
+    and (if seats == fewest - 1 and seats >= 1 { outcome.lockouts > target })
+}
+
 pub fn plan(past: History, wanted: Terms) -> Renewal? {
+  claim (result is none) == (past.count_visits() == 0)
+  claim if result is some(planned) {
+    planned.current == past.license
+      and planned.lockouts_allowed == wanted.lockouts.allowed(past.count_visits())
+      and planned.cut_offs_allowed == wanted.cut_offs.allowed(past.count_visits())
+      and planned.candidates.map(candidate => candidate.license.timeout)
+        == timeouts_to_try(past.license.timeout, wanted.offer)
+  }
+
+  // Each candidate meets the target, and so does any larger number of seats. One fewer doesn't.
+  claim if result is some(planned) {
+    every candidate in planned.candidates, seats: Size {
+      if replay.run(past, License { ..candidate.license, seats }) returns outcome {
+        agrees_with(candidate, seats, outcome, planned.lockouts_allowed)
+      }
+    }
+  }
+
   visits = past.count_visits()
   if visits == 0 { return none }
   target = wanted.lockouts.allowed(visits)
@@ -36,18 +62,46 @@ pub fn plan(past: History, wanted: Terms) -> Renewal? {
 }
 
 fn timeouts_to_try(own: Period, offer: Offer) -> List<Period> {
-  var timeouts = offer.timeouts.filter(timeout => timeout < own).sorted()
-  timeouts.dedup()
-  timeouts.push(own)
-  timeouts.reversed()
+  claim every timeout: Period {
+    result.has(timeout) == (timeout == own or (timeout < own and offer.timeouts.has(timeout)))
+  }
+
+  claim every i in 1..result.size { result[i - 1] > result[i] }
+
+  var timeouts = Set.of(offer.timeouts.filter(timeout => timeout < own))
+  timeouts.add(own)
+  timeouts.keys().sorted().reversed()
 }
 
 // Fewer seats can mean fewer lockouts, by merging them, so a binary search won't do. This takes
 // away one seat at a time, starting from as many as the readers would ever fill.
-fn fewest_seats(asked: Demand, timing: Timing, target: Int) -> Candidate {
-  var outcome = replay.play(asked, timing, Size.largest())
+fn fewest_seats(asked: Demand, timing: Timing, target: Size) -> Candidate {
+  claim result.license.timeout == timing.timeout
+  claim every tried: Size {
+    if replay.play(asked, timing, tried) returns played {
+      agrees_with(result, tried, played, target)
+    }
+  }
+
+  ample = asked.readers + 1
+  var outcome = replay.play(asked, timing, ample)
   var seats = max(outcome.peak, 1)
+  prove every tried: Size {
+    if tried >= seats and replay.play(asked, timing, tried) returns _ {
+      replay.play(asked, timing, tried) == outcome
+    }
+  } by {
+    replay.spare_seats_change_nothing(asked, timing, ample, tried)
+  }
+
   while seats > 1 {
+    invariant if replay.play(asked, timing, seats) returns played { outcome == played }
+    invariant every tried: Size {
+      if tried >= seats and replay.play(asked, timing, tried) returns _ {
+        replay.play(asked, timing, tried).lockouts <= target
+      }
+    }
+
     with_fewer = replay.play(asked, timing, seats - 1)
     if with_fewer.lockouts > target { break }
     seats -= 1
@@ -61,10 +115,26 @@ pub fn Renewal.qualifies(self, candidate: Candidate) -> Bool {
   candidate.license.timeout == @current.timeout or candidate.outcome.cut_offs <= @cut_offs_allowed
 }
 
-// A tie goes to the first, which has the longest timeout.
 pub fn Renewal.recommended(self) -> Candidate {
+  claim @candidates.has(result)
+  claim result.license.timeout == @current.timeout or result.outcome.cut_offs <= @cut_offs_allowed
+
+  // No qualifying timeout needs fewer seats.
+  claim every other in @candidates {
+    if other.license.timeout == @current.timeout or other.outcome.cut_offs <= @cut_offs_allowed {
+      other.license.seats >= result.license.seats
+    }
+  }
+
+  // Readers don't get a shorter timeout unless it saves a seat, or the longer one doesn't qualify.
+  claim every other in @candidates {
+    if @qualifies(other) and other.license.timeout > result.license.timeout {
+      other.license.seats > result.license.seats
+    }
+  }
+
   @candidates
       .filter(candidate => @qualifies(candidate))
-      .min_by(candidate => candidate.license.seats)
+      .min_by(candidate => (candidate.license.seats, -candidate.license.timeout.micros()))
     else panic("the firm's own timeout qualifies")
 }

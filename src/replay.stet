@@ -51,7 +51,7 @@ pub fn run(past: History, license: License) -> Outcome {
 
 // The part of `run` that has to be done again for each number of seats.
 pub fn play(asked: Demand, timing: Timing, seats: Size) -> Outcome {
-  claim result.peak <= seats
+  claim result.peak <= seats and result.peak <= asked.readers
   claim if result.lockouts > 0 { result.peak == seats }
 
   var replay = Replay {
@@ -63,6 +63,7 @@ pub fn play(asked: Demand, timing: Timing, seats: Size) -> Outcome {
   var agenda = Agenda(asked.visits.size)
   while agenda.pop(asked.steps) is some(cursor) {
     invariant if replay.outcome.lockouts > 0 { replay.seating.peak == seats }
+    invariant replay.seating.deadlines.size == asked.readers
 
     if replay.step(asked.visits[cursor.visit], cursor) is some(next) { agenda.push(next) }
   }

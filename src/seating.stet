@@ -22,7 +22,7 @@ pub type Seating {
 }
   // Replayed occupancy never exceeds the seat count.
   claim @held == @deadlines.count(deadline => deadline is not none)
-  claim @held <= @peak <= @seats
+  claim @held <= @peak <= @seats and @peak <= @deadlines.size
   claim is_heap(@reminders.items(), is_sooner)
   claim @next_looks.size == @deadlines.size
   claim every reader, look in @next_looks {

@@ -30,7 +30,7 @@ pub Limit is Shown {
   }
 }
 
-pub fn Limit.allowed(self, visits: Size) -> Int {
+pub fn Limit.allowed(self, visits: Size) -> Size {
   // A share is rounded down.
   claim match self {
     :count(count) => result == count
