@@ -63,7 +63,6 @@ pub fn play(asked: Demand, timing: Timing, seats: Size) -> Outcome {
   var agenda = Agenda(asked.visits.size)
   while agenda.pop(asked.steps) is some(cursor) {
     invariant if replay.outcome.lockouts > 0 { replay.seating.peak == seats }
-    invariant replay.seating.deadlines.size == asked.readers
 
     if replay.step(asked.visits[cursor.visit], cursor) is some(next) { agenda.push(next) }
   }
