@@ -83,7 +83,7 @@ fn fewest_seats(asked: Demand, timing: Timing, target: Size) -> Candidate {
     }
   }
 
-  ample = asked.readers + 1
+  ample = asked.readers + 1  // so that the license never fills up
   var outcome = replay.play(asked, timing, ample)
   var seats = max(outcome.peak, 1)
   prove every tried: Size {

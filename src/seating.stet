@@ -7,9 +7,7 @@ pub type ReaderId = Size
 // When to look at a reader's seat again. They may have kept it for longer by then, or given it up.
 data Reminder { at: Instant, reader: ReaderId }
 
-fn is_sooner(a: Reminder, b: Reminder) -> Bool {
-  if a.at.time != b.at.time { a.at.time < b.at.time } else { a.at.line < b.at.line }
-}
+fn is_sooner(a: Reminder, b: Reminder) -> Bool { a.at < b.at }
 
 pub type Seating {
   pub readonly seats: Size,
@@ -23,6 +21,8 @@ pub type Seating {
   // Replayed occupancy never exceeds the seat count.
   claim @held == @deadlines.count(deadline => deadline is not none)
   claim @held <= @peak <= @seats and @peak <= @deadlines.size
+
+  // Every seat is looked at by its deadline.
   claim is_heap(@reminders.items(), is_sooner)
   claim @next_looks.size == @deadlines.size
   claim every reader, look in @next_looks {
