@@ -1,10 +1,11 @@
 # Turned Away at the Library
 
-A command for a publisher's licensing team. From a log of sign-ins, page requests, sign-outs, timeouts and refusals, it rebuilds each firm's active and idle occupancy, finds seats held by abandoned sessions, and joins a reader's retries into one lockout. Then it replays the demand with more seats, and with a shorter idle timeout.
+A command for a publisher's licensing team. From a log of sign-ins, page requests, sign-outs, timeouts and refusals, it rebuilds each firm's active and idle occupancy, finds seats held by abandoned sessions, and joins a reader's retries into one lockout. Then it replays the demand with more seats, and with a shorter idle timeout. Given a target, it recommends a license for each renewal.
 
     stet build
     tmp/main sample/licenses.csv sample/log.csv
     tmp/main sample/licenses.csv --add-seats 2 --timeout 10m --details < sample/log.csv
+    tmp/main sample/licenses.csv sample/log.csv --target 0.5% --csv
 
 The first run prints [sample/report.txt](sample/report.txt), where each firm's report ends like this:
 
@@ -24,8 +25,37 @@ The first run prints [sample/report.txt](sample/report.txt), where each firm's r
 | `--idle-after TIME` | `5m` | a seat is idle after this long without a request |
 | `--details` | | lists each lockout, abandoned session and other refusal |
 | `--timeline` | | lists each change in occupancy |
+| `--target LIMIT` | | recommends a license with at most this many lockouts |
+| `--cut-offs LIMIT` | `10%` | the most cut-offs for a shorter timeout to qualify |
+| `--offer 20,10` | `60,45,30,20,15,10,5` | the timeouts on offer, in whole minutes |
+| `--csv` | | prints one row for each firm in place of the report |
+
+The last three need `--target`, and `--csv` can't be used with `--details`, `--timeline`, `--add-seats` or `--timeout`.
 
 It exits with 1 for a mistake in a file, and names the line. It exits with 2 for a bad option, or if it can't read or write.
+
+## Renewals
+
+With `--target 0 --cut-offs 1 --offer 15,5`, this follows the table above:
+
+    Visits: 4. Lockouts allowed: 0. Cut-offs allowed: 1.
+                      Seats  Timeout  Lockouts  Gave up  Cut off  Peak
+    Meets the target      3      30m         0        0        0     3
+    Recommended           2      15m         0        0        1     2
+    Too many cut off      2       5m         0        0        4     2
+    Renew at 2 seats (now 2), 15m idle timeout (now 30m).
+
+A LIMIT is a whole number up to a billion, or a percentage with at most two decimals. A percentage is of the firm's **visits**, rounded down. Those are the log's sessions, plus its lockouts where the reader gave up. A firm with no visits gets no recommendation.
+
+There's a row for the firm's own timeout, and for each shorter one on offer. It has the fewest seats such that they, and every larger number, meet the target, since a very small license can merge lockouts and look better than it is. A timeout qualifies if its cut-offs are within their limit, and the firm's own always does. The qualifying one with the fewest seats is recommended, and on a tie the longest.
+
+The CSV has these columns:
+
+    firm,seats,timeout_minutes,visits,lockouts,free_seat_refusals,new_seats,new_timeout_minutes,new_lockouts,new_cut_offs,check_log
+
+`lockouts` and `free_seat_refusals` are the log's. The `new_` cells are the recommendation's, or empty. `check_log` is `yes` if the firm's report would have "Check the log".
+
+The search replays the log once for each timeout and each seat that it takes away, and shares the timeouts among the cores. A year of 200 readers, about a million events, takes 5 to 30 seconds on four cores. The slowest, where all 200 were once in at the same time, is up to 100 seconds of one core's time.
 
 ## Input
 
@@ -34,7 +64,7 @@ Both files are CSV with a header. Columns may be in any order, and others are ig
 - **Licenses:** `firm,seats,timeout_minutes`, with one row for each firm.
 - **Log:** `time,firm,reader,event`. A time needs its zone, as in `2026-11-02T09:00:00Z`. An event is `sign_in`, `page`, `sign_out`, `timeout` or `refusal`. Rows may be in any order, but those with the same time must be in the order that they happened.
 
-A firm with ten million events takes about 30 seconds and 2 GB of memory, or 4 GB with `--details --timeline`.
+Without `--target`, a firm with ten million events takes about 20 seconds and 2.5 GB of memory, or 4 GB with `--details --timeline`.
 
 ## How it counts
 
@@ -53,6 +83,7 @@ Proved, for every log, however little it keeps to the license:
 - **Refusals.** Each of a reader's refusals is classed once. It's "while a seat was free" exactly when fewer seats were held than the firm has. Otherwise it's classed by whether the reader held one of them.
 - **The log's lockouts.** They hold each refusal for which others held every seat once, and no other. One begins at each such refusal that isn't a retry, and nowhere else. So ten quick retries make exactly one, and a longer gap or getting in separates two. The count of those who gave up is exact, given the retry gap.
 - **Replays.** Occupancy never exceeds the seat count. A reader is turned away only when others hold every seat, and none of those is due to time out. Otherwise they get a seat, and signing out frees it. No step pushes another reader out, and each times out exactly the seats that are due.
+- **Renewals.** The timeouts tried are exactly the firm's own and the shorter ones on offer. Each one's seats keep the replay's lockouts within the target, and so does any larger number. One seat fewer, if that leaves any, doesn't. Its figures are those of a replay of that license. The recommended timeout qualifies, none that qualifies needs fewer seats, and a tie goes to the longest. A percentage is rounded down. All of this takes the replay's counts and the number of visits as given, and those are only tested.
 
 Those proofs start from each reader's events, and stop before the report. A firm's history is proved to keep each reader's requests, and no others, in that reader's sessions. That it passes on their sign-outs and timeouts too is only tested. So are the steps that a replay takes, their order, and the deadline that it gives each seat.
 
@@ -61,6 +92,7 @@ Only tested:
 - **That an unchanged replay gives the real lockouts,** if the log kept to the license. It's tried on logs from a model of the publisher's server, with ties between timeouts and other events, on generated logs that no server wrote, on every short log in a small world of two readers and one seat, and on a million events.
 - **The counts of any replay,** including that its quick retries make one lockout, against a slow model. The logs have early and late timeouts, missing sign-ins and more readers than seats. Putting their newest rows first has to change nothing.
 - **The printed report,** with its active and idle time, peaks, warnings, verdict, `--details` and `--timeline`, against slow models on the same kind of logs.
+- **The Renewal section and the CSV,** by examples, and on generated logs, where a license has to have the same figures in both and under Replay.
 - **Reading the files and the options,** by examples, padded cells and damaged files. Two firms' generated logs go through the whole command, which has to print their servers' counts.
 
 Checked at run time: that each event's time is before the year 10000, which the proofs rely on. The command refuses a later one as a mistake in the file.
