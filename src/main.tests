@@ -513,6 +513,15 @@ test "a firm may have too many seats, or no visits, whatever else is replayed" w
   })
 }
 
+test "by default, the cut-offs allowed are a tenth of the visits" with scenarios {
+  (visits, allowed) = each((99, 9), (100, 10))
+  session = "2026-01-05T09:00:00Z,Acme,ann,sign_in\n2026-01-05T09:00:00Z,Acme,ann,sign_out\n"
+  with_tool(() => {
+    expect printed("acme --target 3", header + session.repeat(visits))
+      .has("Visits: {visits}. Lockouts allowed: 3. Cut-offs allowed: {allowed}.")
+  })
+}
+
 test "--retry-gap applies to a renewal" with scenarios {
   with_tool(() => {
     expect printed("licenses log --target 1").has("Recommended 1 20m 1 1 0 1")
