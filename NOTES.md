@@ -1,10 +1,11 @@
 # Notes
 
 ## Open questions
-None.
+- **Should `--by-month` differ from a log that's been cut into months?** The ticket asks for the figures of each piece. But a cut can make two lockouts of one run of retries, and it frees seats before their timeouts, so that a locked-out reader seems to be refused while a seat was free. Rules 1 and 2 forbid that. So lockouts, their outcomes, refusals and seats held are taken from the whole log, and can differ from a piece's when something runs over a month's end.
+- **Should a session with requests in two months count in both?** For now it does, as it would in the pieces, since no rule forbids it. So the Sessions column can add up to more than the firm's sessions.
 
 ## Rules that must always hold
-1. A reader's quick retries count as one lockout, however many there are, in the log and in a replay.
+1. A reader's quick retries count as one lockout, however many there are, in the log, in a replay and by month.
 2. A session with no sign-out ends at its timeout.
 3. A replay never seats more readers than there are seats, and turns nobody away while one is free.
 4. A refusal while a seat was free is reported separately, and never counts toward a lockout.
@@ -14,6 +15,8 @@ None.
 8. The recommended license keeps the replay's lockouts within the target, and so does any larger number of seats. One seat fewer, if that leaves any, doesn't.
 9. No qualifying timeout needs fewer seats than the recommended one.
 10. A given license has the same figures wherever they're shown: under Replay, under Renewal or in the CSV.
+11. With `--by-month`, every month from a firm's earliest event to its latest has exactly one row.
+12. `--by-month` changes nothing else in the report.
 
 ## Other rules
 - Seats count readers, so one on two devices takes one seat. A reader who is refused by a full house while holding one of its seats isn't locked out, even behind their own abandoned session.
@@ -34,3 +37,5 @@ None.
 - A LIMIT or an offered timeout is written in plain digits, with no sign, separator or spaces. A percentage's point needs a digit on each side.
 - If `--offer` is given twice, the last list is used, as with any other option.
 - The CSV has each firm's name as it was read. Unlike the report it keeps control characters, and it doesn't mark a name that a spreadsheet would take for a formula.
+- Under By month, a lockout belongs to the month of its first try, and so does giving up. A reader who's refused at 23:58 on a month's last day, and gets in at 00:02, didn't give up.
+- A month's peak is the most seats held at any of its sign-ins, page requests and refusals, including seats that are still held from the month before. A seat that only runs on into a month adds no row, and doesn't change a row of zeros.
