@@ -2,12 +2,15 @@
 import cli
 import io
 import system
+import time { YearMonth }
 import ./comparison
 import ./details
 import ./events { Period }
 import ./firms { Firm, Seats }
 import ./history { History, Thresholds }
 import ./input
+import ./monthly
+import ./months
 import ./recommendation
 import ./report
 import ./terms { Limit, Offer, Terms }
@@ -20,6 +23,7 @@ data Options {
   timeout: Period?,         // replay with this idle timeout (half the firm's by default)
   retry_gap: Period = 10m,  // a refusal this soon after the last is a retry
   idle_after: Period = 5m,  // a seat is idle after this long without a request
+  by_month: Bool,           // show the log's figures for each calendar month
   details: Bool,            // list each lockout, abandoned session and other refusal
   timeline: Bool,           // list each change in occupancy
   target: Limit?,           // recommend a license with at most this many lockouts, as in 5 or 0.5%
@@ -27,7 +31,8 @@ data Options {
   offer: Offer?,            // the timeouts on offer (60,45,30,20,15,10,5 by default)
   csv: Bool,                // print one row for each firm's renewal, in place of the report
 }
-  where target is not none or cut_offs is none, "--cut-offs needs --target",
+  where not (csv and by_month), "--csv can't be used with --by-month",
+    target is not none or cut_offs is none, "--cut-offs needs --target",
     target is not none or offer is none, "--offer needs --target",
     target is not none or not csv, "--csv needs --target",
     not (csv and details), "--csv can't be used with --details",
@@ -50,6 +55,7 @@ fn Options.renewal_terms(self) -> Terms? {
 }
 
 fn describe(name: Str, take firm: Firm, options: Options) -> Text {
+  covered: List<YearMonth> = if options.by_month { months.covered(firm) } else { [] }
   past = History(firm, Thresholds { retry_gap: options.retry_gap, idle_after: options.idle_after })
   asked = options.renewal_terms()
   if options.csv and asked is some(wanted) { return recommendation.csv_row(name, past, wanted) }
@@ -57,6 +63,7 @@ fn describe(name: Str, take firm: Firm, options: Options) -> Text {
   var text = report.summary(name, past)
   text += comparison.compare(past, options.add_seats, options.timeout)
   if asked is some(wanted) { text += recommendation.describe(past, wanted) }
+  if options.by_month { text += monthly.describe(past, covered) }
   if options.details { text += details.cases(past, options.idle_after) }
   if options.timeline { text += details.timeline(past) }
   text
