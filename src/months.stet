@@ -37,7 +37,9 @@ fn count_by_month(instants: [Instant]) -> Map<YearMonth, Int> {
 
 fn peak_by_month(instants: [Instant], held: Coverage) -> Map<YearMonth, Int> {
   var peaks = Map<YearMonth, Int>()
-  for at in instants {
+
+  // On a large log, looking up the seats in order saves more time than the sort takes.
+  for at in instants.sorted() {
     edit peak = peaks.get_or_insert(month_of(at), 0)
     peak = max(peak, held.count_at(at))
   }
