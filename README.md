@@ -23,6 +23,7 @@ The first run prints [sample/report.txt](sample/report.txt), where each firm's r
 | `--timeout TIME` | half the firm's | the idle timeout to try in the replay |
 | `--retry-gap TIME` | `10m` | a refusal this soon after the reader's last is a retry |
 | `--idle-after TIME` | `5m` | a seat is idle after this long without a request |
+| `--by-month` | | shows the log's figures for each calendar month |
 | `--details` | | lists each lockout, abandoned session and other refusal |
 | `--timeline` | | lists each change in occupancy |
 | `--target LIMIT` | | recommends a license with at most this many lockouts |
@@ -30,7 +31,7 @@ The first run prints [sample/report.txt](sample/report.txt), where each firm's r
 | `--offer 20,10` | `60,45,30,20,15,10,5` | the timeouts on offer, in whole minutes |
 | `--csv` | | prints one row for each firm in place of the report |
 
-The last three need `--target`, and `--csv` can't be used with `--details`, `--timeline`, `--add-seats` or `--timeout`.
+The last three need `--target`, and `--csv` can't be used with `--by-month`, `--details`, `--timeline`, `--add-seats` or `--timeout`.
 
 It exits with 1 for a mistake in a file, and names the line. It exits with 2 for a bad option, or if it can't read or write.
 
@@ -57,6 +58,19 @@ The CSV has these columns:
 
 The search replays the log once for each timeout and each seat that it takes away, and shares the timeouts among the cores. A year of 200 readers, about a million events, takes 5 to 30 seconds on four cores. The slowest, where all 200 were once in at the same time, is up to 100 seconds of one core's time.
 
+## By month
+
+`--by-month` adds this after Replay and any Renewal:
+
+    Month    Sessions  Lockouts  Gave up  Free-seat refusals  Peak
+    2026-11         1         0        0                   1     1
+    2026-12         0         0        0                   0     0
+    2027-01         3         2        1                   0     2
+
+These are the log's figures, and not a replay's. There's a row for each calendar month in UTC, from the firm's earliest event to its latest. A firm with no events has no such section.
+
+A row is what the report would say of that month's part of the log, unless something runs over a month's end. Then a run of retries is still one lockout, in the month of its first try, and a seat is still held until its session ends. So the lockouts, those given up and the free-seat refusals add up to the firm's. A session counts in each month in which it has a request, so the sessions can add up to more.
+
 ## Input
 
 Both files are CSV with a header. Columns may be in any order, and others are ignored. So are spaces around a cell, though a quoted one has to touch its commas.
@@ -64,7 +78,7 @@ Both files are CSV with a header. Columns may be in any order, and others are ig
 - **Licenses:** `firm,seats,timeout_minutes`, with one row for each firm.
 - **Log:** `time,firm,reader,event`. A time needs its zone, as in `2026-11-02T09:00:00Z`. An event is `sign_in`, `page`, `sign_out`, `timeout` or `refusal`. Rows may be in any order, but those with the same time must be in the order that they happened.
 
-Without `--target`, a firm with ten million events takes about 20 seconds and 2.5 GB of memory, or 4 GB with `--details --timeline`.
+Without `--target`, a firm with ten million events takes about 20 seconds and 2.5 GB of memory, or 4 GB with `--details --timeline`. `--by-month` adds about 2 seconds.
 
 ## How it counts
 
@@ -84,6 +98,7 @@ Proved, for every log, however little it keeps to the license:
 - **The log's lockouts.** They hold each refusal for which others held every seat once, and no other. One begins at each such refusal that isn't a retry, and nowhere else. So ten quick retries make exactly one, and a longer gap or getting in separates two. The count of those who gave up is exact, given the retry gap.
 - **Replays.** Occupancy never exceeds the seat count. A reader is turned away only when others hold every seat, and none of those is due to time out. Otherwise they get a seat, and signing out frees it. No step pushes another reader out, and each times out exactly the seats that are due.
 - **Renewals.** The timeouts tried are exactly the firm's own and the shorter ones on offer. Each one's seats keep the replay's lockouts within the target, and so does any larger number. One seat fewer, if that leaves any, doesn't. Its figures are those of a replay of that license. The recommended timeout qualifies, none that qualifies needs fewer seats, and a tie goes to the longest. A percentage is rounded down. All of this takes the replay's counts and the number of visits as given, and those are only tested.
+- **By month.** Every month from a firm's earliest event to its latest has exactly one row, oldest first, and no other month has one. A row counts exactly the lockouts that began in its month, those of them that were given up, and its refusals while a seat was free. Its peak is never below the seats held at one of its refusals. Which month a time falls in is only tested, and so are a month's sessions and its exact peak.
 
 Those proofs start from each reader's events, and stop before the report. A firm's history is proved to keep each reader's requests, and no others, in that reader's sessions. That it passes on their sign-outs and timeouts too is only tested. So are the steps that a replay takes, their order, and the deadline that it gives each seat.
 
@@ -93,6 +108,7 @@ Only tested:
 - **The counts of any replay,** including that its quick retries make one lockout, against a slow model. The logs have early and late timeouts, missing sign-ins and more readers than seats. Putting their newest rows first has to change nothing.
 - **The printed report,** with its active and idle time, peaks, warnings, verdict, `--details` and `--timeline`, against slow models on the same kind of logs.
 - **The Renewal section and the CSV,** by examples, and on generated logs, where a license has to have the same figures in both and under Replay.
+- **The By month section,** and that it changes nothing else in the report, by examples and on generated logs. Where nothing runs over a month's end, each row has to match the report of that month's part. Where something does, the figures have to match a slow count, and the lockouts and free-seat refusals have to add up to the firm's.
 - **Reading the files and the options,** by examples, padded cells and damaged files. Two firms' generated logs go through the whole command, which has to print their servers' counts.
 
 Checked at run time: that each event's time is before the year 10000, which the proofs rely on. The command refuses a later one as a mistake in the file.
