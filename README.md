@@ -92,15 +92,15 @@ A replay is an estimate, since no log shows people who had stopped trying, or ho
 
 Proved, for every log, however little it keeps to the license:
 
-- **Sessions.** If the next thing logged for a reader after a request, apart from refusals, is a timeout or a sign-out that's in time, their session ends there. Every other session ends exactly one idle timeout after its last request. No session runs past its reader's sign-out or timeout, or overlaps their next, and each request is in one session.
-- **Occupancy.** The seats held at an instant are the sessions, of all the firm's readers, that have begun and not ended.
-- **Refusals.** Each of a reader's refusals is classed once. It's "while a seat was free" exactly when fewer seats were held than the firm has. Otherwise it's classed by whether the reader held one of them.
-- **The log's lockouts.** They hold each refusal for which others held every seat once, and no other. One begins at each such refusal that isn't a retry, and nowhere else. So ten quick retries make exactly one, and a longer gap or getting in separates two. The count of those who gave up is exact, given the retry gap.
-- **Replays.** Occupancy never exceeds the seat count. A reader is turned away only when others hold every seat, and none of those is due to time out. Otherwise they get a seat, and signing out frees it. No step pushes another reader out, and each times out exactly the seats that are due.
-- **Renewals.** The timeouts tried are exactly the firm's own and the shorter ones on offer. Each one's seats keep the replay's lockouts within the target, and so does any larger number. One seat fewer, if that leaves any, doesn't. Its figures are those of a replay of that license. The recommended timeout qualifies, none that qualifies needs fewer seats, and a tie goes to the longest. A percentage is rounded down. All of this takes the replay's counts and the number of visits as given, and those are only tested.
-- **By month.** Every month from a firm's earliest event to its latest has exactly one row, oldest first, and no other month has one. A row counts exactly the lockouts that began in its month, those of them that were given up, and its refusals while a seat was free. Its peak is never below the seats held at one of its refusals. Which month a time falls in is only tested, and so are a month's sessions and its exact peak.
+- **Sessions.** A session ends at its logged timeout, or at a sign-out that comes before the idle timeout is up. With neither, it ends exactly one idle timeout after its last request. No session runs past its reader's sign-out or timeout, or overlaps their next. Each of a reader's requests is in exactly one of their sessions.
+- **Occupancy.** The seats held at any instant are the firm's sessions that have begun and not ended.
+- **Refusals.** Each refusal is counted once. It's "while a seat was free" exactly when fewer seats were held than the firm has. Otherwise it's of "a reader who had a seat" if they held one, and part of exactly one lockout if they didn't.
+- **The log's lockouts.** Quick retries make exactly one lockout, however many there are. A pause longer than the retry gap, or getting in, separates two. The number of lockouts in which the reader gave up is exact. Which ones those were is only tested.
+- **Replays.** Occupancy never exceeds the seat count. A reader who asks gets a seat unless others hold every one. A seat is freed when its reader signs out or its deadline comes, and never to make room for someone else. When each reader asks or signs out, and each seat's deadline, are only tested.
+- **Renewals.** The timeouts tried are exactly the firm's own and the shorter ones on offer. Each one's seats keep the replay's lockouts within the target, and so does any larger number. One seat fewer, if that leaves any, doesn't. Each row's figures are those of a replay of its license. The recommended timeout qualifies, none that qualifies needs fewer seats, and a tie goes to the longest. A percentage is rounded down. The replay's counts and the number of visits, on which all of this rests, are only tested.
+- **By month.** Every month from a firm's earliest event to its latest has exactly one row, oldest first, and no other month has one. A row counts exactly its month's refusals while a seat was free, the lockouts that began in it, and those of them that are marked as given up. Its peak is at least the seats held at any of its refusals. Which month a time falls in is only tested, and so are a month's sessions and its exact peak.
 
-Those proofs start from each reader's events, and stop before the report. A firm's history is proved to keep each reader's requests, and no others, in that reader's sessions. That it passes on their sign-outs and timeouts too is only tested. So are the steps that a replay takes, their order, and the deadline that it gives each seat.
+These rules are proved of the parts that do the counting, and not of reading the files or printing the report. The rules on sessions, refusals and lockouts also rely on those parts being handed each reader's sign-outs, timeouts and refusals as they were logged, in the order of time. That is only tested.
 
 Only tested:
 
