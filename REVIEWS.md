@@ -67,7 +67,7 @@ This looked where the review above didn't. No wrong figure was found. There are 
         t = 19 * 3600 + who // 200 * 60 + who % 200 // 4
         row("2026-01-20", t, who, "sign_in" if who < 700 else "refusal")
 
-Without the evening, `--target 2% --csv` takes 4 s and recommends 389 seats. With it, the time should be about the same, since it adds 0.2% to the rows and is over within an hour. The program takes 109 s, and recommends 402 seats. A year of this firm (364 days, ten million events) with `--target 1% --csv` takes 58 s without the evening. With it, I stopped the program after 9 minutes, with no answer. README.md does say that there's a replay for each seat, but it gives times only for 200 readers, and the ticket's one minute was for that size too.
+Without the evening, `--target 2% --csv` takes about 5 s and recommends 389 seats. With it, the time should be about the same, since it adds 0.2% to the rows and is over within an hour. The program took 109 s in one run and 165 s in another, and recommends 402 seats. A year of this firm (364 days, ten million events) with `--target 1% --csv` takes 58 s without the evening. With it, I stopped the program after 9 minutes, with no answer. README.md does say that there's a replay for each seat, but it gives times only for 200 readers, and the ticket's one minute was for that size too.
 
 **2. A blank spreadsheet row above the header gets a file refused.** With any log, the licenses from
 
