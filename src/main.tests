@@ -635,6 +635,49 @@ test "the CSV keeps a name as it is, and quotes it only if it has to" with scena
   })
 }
 
+const refused_with_room = """
+  2026-11-02T09:00:00Z,A,ann,sign_in
+  2026-11-02T09:01:00Z,A,bob,refusal
+  2026-11-02T09:02:00Z,A,cy,refusal
+  2026-11-02T09:04:00Z,A,ann,sign_out
+  """
+
+test "a renewal says that it leaves out refusals while a seat was free" with scenarios {
+  renewal = """
+      Renewal
+        Visits: 1. Lockouts allowed: 0. Cut-offs allowed: 0.
+                          Seats  Timeout  Lockouts  Gave up  Cut off  Peak
+        Recommended           1      30m         0        0        0     1
+        Meets the target      1      15m         0        0        0     1
+        Renew at 1 seat (now 2), 30m idle timeout (now 30m).
+        Check the log: this leaves out 2 refusals while a seat was free.
+    """
+
+  with_tool(() => {
+    write_file("firms", "firm,seats,timeout_minutes\nA,2,30\n")
+    write_file("events", header + refused_with_room)
+    expect_renewals("firms events", "--target 0 --offer 15", [renewal])
+    expect printed("firms --target 0", header + "{refused_with_room}\n".repeat(500)).last()
+      == "Check the log: this leaves out 1,000 refusals while a seat was free."
+  })
+}
+
+test "the CSV marks a recommendation that leaves out more refusals than allowed" with scenarios {
+  others = """
+    2026-11-02T09:00:00Z,B,ann,sign_in
+    2026-11-02T09:01:00Z,B,bob,refusal
+    2026-11-02T09:04:00Z,B,ann,sign_out
+    2026-11-02T09:01:00Z,C,bob,refusal
+    2026-11-02T09:02:00Z,C,cy,refusal
+    """
+
+  with_tool(() => {
+    write_file("firms", "firm,seats,timeout_minutes\nA,2,30\nB,2,30\nC,2,30\n")
+    expect run_command("firms --target 1 --csv", input: "{header}{refused_with_room}\n{others}")
+      == csv_result("A,2,30,1,0,2,1,30,0,0,yes\nB,2,30,1,0,1,1,30,0,0,no\nC,2,30,0,0,2,,,,,no")
+  })
+}
+
 // The words that follow a label in the report.
 fn figures_after(lines: [Text], label: Str) -> List<Text> {
   line = lines.first_where(line => line.starts_with(label)) else panic("the report has that line")
