@@ -678,6 +678,30 @@ test "the CSV marks a recommendation that leaves out more refusals than allowed"
   })
 }
 
+test "the report and the CSV both warn if a server's free-seat refusals exceed the target" (
+  moves: List<Move>,
+  seats: FewSeats,
+  wanted: Limit,
+  is_near: Bool,
+) with scenarios {
+  (firm, truth) = serve(moves, seats, logs_timeouts: true)
+  log = header + exported("Acme", firm)
+  refused = truth.free_refusals
+  visits = truth.sessions + truth.gave_up
+  target: Limit = if is_near { :count(max(refused - each(0, 1), 0)) } else { wanted }
+  is_warned = visits > 0 and refused > target.allowed(visits)
+  noun = if refused == 1 { "refusal" } else { "refusals" }
+  warning: Text = "Check the log: this leaves out {refused} {noun} while a seat was free."
+  with_tool(() => {
+    write_file("one", "firm,seats,timeout_minutes\nAcme,{seats},{timeout_minutes}\n")
+    lines = printed("one --target {target}", log)
+    expect lines.filter(line => line.contains("Check the log"))
+      == if is_warned { [warning] } else { [] }
+    expect printed("one --target {target} --csv", log)[1]
+      .ends_with(if is_warned { ",yes" } else { ",no" })
+  })
+}
+
 // The words that follow a label in the report.
 fn figures_after(lines: [Text], label: Str) -> List<Text> {
   line = lines.first_where(line => line.starts_with(label)) else panic("the report has that line")

@@ -18,6 +18,7 @@ pub const retry_minutes = 10
 pub const active_minutes = 5
 
 pub data Truth {
+  sessions: Int = 0,
   peak: Int = 0,
   held_minutes: Int = 0,
   active_minutes: Int = 0,
@@ -86,6 +87,7 @@ fn Server.browse(edit self, person: Person) {
   has_seat = @last_request.has(person)
   if not has_seat and @last_request.size == @firm.license.seats { return @refuse(person) }
   @log(person, if has_seat { :page } else { :sign_in })
+  if not has_seat { @truth.sessions += 1 }
   @last_request[person] = @now
   _ = @last_refusal.swap_remove(person)
   @truth.peak = max(@truth.peak, @last_request.size)
