@@ -17,6 +17,7 @@
 10. A given license has the same figures wherever they're shown: under Replay, under Renewal or in the CSV.
 11. With `--by-month`, every month from a firm's earliest event to its latest has exactly one row.
 12. `--by-month` changes nothing else in the report.
+13. A recommendation that leaves out more free-seat refusals than the lockouts allowed always says so, both in the report and in the CSV.
 
 ## Other rules
 - Seats count readers, so one on two devices takes one seat. A reader who is refused by a full house while holding one of its seats isn't locked out, even behind their own abandoned session.

@@ -45,16 +45,19 @@ With `--target 0 --cut-offs 1 --offer 15,5`, this follows the table above:
     Recommended           2      15m         0        0        1     2
     Too many cut off      2       5m         0        0        4     2
     Renew at 2 seats (now 2), 15m idle timeout (now 30m).
+    Check the log: this leaves out 1 refusal while a seat was free.
 
 A LIMIT is a whole number up to a billion, or a percentage with at most two decimals. A percentage is of the firm's **visits**, rounded down. Those are the log's sessions, plus its lockouts where the reader gave up. A firm with no visits gets no recommendation.
 
 There's a row for the firm's own timeout, and for each shorter one on offer. It has the fewest seats such that they, and every larger number, meet the target, since a very small license can merge lockouts and look better than it is. A timeout qualifies if its cut-offs are within their limit, and the firm's own always does. The qualifying one with the fewest seats is recommended, and on a tie the longest.
 
+The last line above is a warning. It's there when a firm has a recommendation, and more refusals while a seat was free than its lockouts allowed. The log can't say why those readers were refused, so the figures leave them out. But a log looks like this if the firm has since bought a seat, and then the recommendation may be too small.
+
 The CSV has these columns:
 
     firm,seats,timeout_minutes,visits,lockouts,free_seat_refusals,new_seats,new_timeout_minutes,new_lockouts,new_cut_offs,check_log
 
-`lockouts` and `free_seat_refusals` are the log's. The `new_` cells are the recommendation's, or empty. `check_log` is `yes` if the firm's report would have "Check the log".
+`lockouts` and `free_seat_refusals` are the log's. The `new_` cells are the recommendation's, or empty. `check_log` is `yes` if the firm's report would have that warning, or the section "Check the log".
 
 The search replays the log once for each timeout and each seat that it takes away, and shares the timeouts among the cores. A year of 200 readers, about a million events, takes 5 to 30 seconds on four cores. The slowest, where all 200 were once in at the same time, is up to 100 seconds of one core's time.
 
@@ -107,7 +110,7 @@ Only tested:
 - **That an unchanged replay gives the real lockouts,** if the log kept to the license. It's tried on logs from a model of the publisher's server, with ties between timeouts and other events, on generated logs that no server wrote, on every short log in a small world of two readers and one seat, and on a million events.
 - **The counts of any replay,** including that its quick retries make one lockout, against a slow model. The logs have early and late timeouts, missing sign-ins and more readers than seats. Putting their newest rows first has to change nothing.
 - **The printed report,** with its active and idle time, peaks, warnings, verdict, `--details` and `--timeline`, against slow models on the same kind of logs.
-- **The Renewal section and the CSV,** by examples, and on generated logs, where a license has to have the same figures in both and under Replay.
+- **The Renewal section and the CSV,** by examples, and on generated logs, where a license has to have the same figures in both and under Replay. Both have to warn of refusals that are left out exactly when a model server's own counts call for it.
 - **The By month section,** and that it changes nothing else in the report, by examples and on generated logs. Where nothing runs over a month's end, each row has to match the report of that month's part. Where something does, the figures have to match a slow count, and the lockouts and free-seat refusals have to add up to the firm's.
 - **Reading the files and the options,** by examples, padded cells and damaged files. Two firms' generated logs go through the whole command, which has to print their servers' counts.
 

@@ -11,6 +11,7 @@ test "the history is what the server saw" (
   past =
     History(firm, Thresholds { retry_gap: retry_minutes * 1m, idle_after: active_minutes * 1m })
   expect truth == Truth {
+    sessions: past.readers.sum(reader => reader.sessions.size),
     peak: past.occupancy.held.peak(),
     held_minutes: Int(past.occupancy.held.total_micros() / micros_per_minute),
     active_minutes: Int(past.occupancy.active.total_micros() / micros_per_minute),

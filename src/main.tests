@@ -432,6 +432,7 @@ test "--target adds a Renewal section, with each shorter timeout on offer once" 
           Recommended           2      15m         0        0        1     2
           Too many cut off      2       5m         0        0        4     2
           Renew at 2 seats (now 2), 15m idle timeout (now 30m).
+          Check the log: this leaves out 1 refusal while a seat was free.
       """,
     """
         Renewal
@@ -583,7 +584,7 @@ fn csv_result(rows: Str) -> CommandResult {
 
 test "--csv prints a row for each firm in place of the report" with scenarios {
   (limits, abbott) = each(
-    ("--target 0", "Abbott & Cole,2,30,4,1,1,3,30,0,0,no"),
+    ("--target 0", "Abbott & Cole,2,30,4,1,1,3,30,0,0,yes"),
     ("--target 33.33% --cut-offs 25%", "Abbott & Cole,2,30,4,1,1,2,30,1,0,no"),
   )
 
@@ -736,7 +737,7 @@ test "a license has the same figures under Replay, under Renewal and in the CSV"
     logged = ["Visits:", "Lockouts", "Refusals while a seat was free"].map(
       label => "{figures_after(lines, label)[0].trim_suffix(".")}"
     )
-    check_log = if lines.has("Check the log") { "yes" } else { "no" }
+    check_log = if lines.any(line => line.starts_with("Check the log")) { "yes" } else { "no" }
     expect run_command("{command} --csv", input: log) == csv_result(
       "Acme,{license.seats},{license.minutes},{logged.join(",")},"
         + "{best[0]},{best[1].trim_suffix("m")},{best[2]},{best[4]},{check_log}"

@@ -19,7 +19,17 @@ pub fn describe(past: History, wanted: Terms) -> Text {
     comparison.row(label(planned, candidate, best), candidate.license, candidate.outcome)
   })
 
-  section("Renewal", limits + comparison.tabulate(rows) + advice(best.license, past.license))
+  conclusion = advice(best.license, past.license) + (warning(past, planned) else "")
+  section("Renewal", limits + comparison.tabulate(rows) + conclusion)
+}
+
+// The log can't say why a reader was refused while a seat was free, so no replay counts them. But
+// the firm may have had fewer seats then, and these refusals alone could miss the target.
+fn warning(past: History, planned: Renewal) -> Text? {
+  left_out = past.count_refusals(:seat_free)
+  if left_out <= planned.lockouts_allowed { return none }
+  refusals = left_out.with_noun("refusal", "refusals")
+  "Check the log: this leaves out {refusals} while a seat was free."
 }
 
 fn label(planned: Renewal, candidate: Candidate, best: Candidate) -> Text {
@@ -29,7 +39,7 @@ fn label(planned: Renewal, candidate: Candidate, best: Candidate) -> Text {
 
 fn advice(best: License, current: License) -> Text {
   "Renew at {best.seats.with_noun("seat", "seats")} (now {number(current.seats)}), "
-    + "{duration(best.timeout)} idle timeout (now {duration(current.timeout)})."
+    + "{duration(best.timeout)} idle timeout (now {duration(current.timeout)}).\n"
 }
 
 pub const csv_header: Text = "firm,seats,timeout_minutes,visits,lockouts,free_seat_refusals,"
@@ -44,17 +54,19 @@ pub fn csv_row(name: Str, past: History, wanted: Terms) -> Text {
     past.count_refusals(:seat_free),
   ]
 
+  planned = renewal.plan(past, wanted)
+  needs_check = not report.warnings(past).is_empty()
+    or (planned is some(found) and warning(past, found) is not none)
   var row = csv.Writer.for_programs(',', line_ending: :lf)
   row.write_cell(name)
   for figure in logged { row.write_cell("{figure}") }
-  for cell in new_cells(past, wanted) { row.write_cell(cell) }
-  row.write_cell(if report.warnings(past).is_empty() { "no" } else { "yes" })
+  for cell in new_cells(planned) { row.write_cell(cell) }
+  row.write_cell(if needs_check { "yes" } else { "no" })
   row.take_text()
 }
 
-fn new_cells(past: History, wanted: Terms) -> List<Text> {
-  planned = renewal.plan(past, wanted) else return ["", "", "", ""]
-  Candidate { license, outcome } = planned.recommended()
+fn new_cells(planned: Renewal?) -> List<Text> {
+  Candidate { license, outcome } = planned?.recommended() else return ["", "", "", ""]
   [license.seats, license.timeout.seconds() / 60, outcome.lockouts, outcome.cut_offs].map(
     figure => "{figure}"
   )
