@@ -71,6 +71,69 @@ test "a header or a blank row may have spaces after its commas, like any other r
   with_tool(() => { expect printed("acme", log).has("Sessions 1 (1 abandoned)") })
 }
 
+const one_license = "firm,seats,timeout_minutes\nA,1,30\n"
+
+const one_lockout = """
+  time,firm,reader,event
+  2026-11-02T09:00:00Z,A,ann,sign_in
+  2026-11-02T09:01:00Z,A,bob,refusal
+  2026-11-02T09:04:00Z,A,ann,sign_out
+  """
+
+fn run_on(licenses: Str, log: Str, options: Str = "") -> CommandResult {
+  write_file("firms", licenses)
+  write_file("events", log)
+  run_command("firms events {options}")
+}
+
+test "unused columns may have the same name" with scenarios {
+  licenses = each(
+    "firm,note,seats,timeout_minutes,note\nA,x,1,30,y\n",
+    "firm,seats,timeout_minutes,note,note\nA,1,30,x,y\n",
+  )
+
+  log = """
+    time,firm,reader,event, ,\u{20}
+    2026-11-02T09:00:00Z,A,ann,sign_in,,
+    2026-11-02T09:01:00Z,A,bob,refusal,,
+    2026-11-02T09:04:00Z,A,ann,sign_out,,
+    """
+
+  with_tool(() => {
+    expect run_on(licenses, log, "--target 0 --csv") == csv_result("A,1,30,2,1,0,2,30,0,0,no")
+  })
+}
+
+test "a needed column can't be given twice" with scenarios {
+  log = """
+
+    time,firm,reader,event,event
+    2026-11-02T09:00:00Z,A,ann,sign_in,page
+    2026-11-02T09:01:00Z,A,bob,refusal,page
+    2026-11-02T09:04:00Z,A,ann,sign_out,page
+    """
+
+  with_tool(() => {
+    expect run_on(one_license, log)
+      == error_result(1, "events: two columns have the same name, on line 2")
+  })
+}
+
+test "a blank row is skipped, wherever it is and however many cells it has" with scenarios {
+  log = " \n , ,,\n" + one_lockout.replace("event\n", "event\n,\n") + "\n  \n,,,,,,\n"
+  with_tool(() => {
+    expect run_on(",,\n{one_license} \n", log, "--target 0 --csv")
+      == csv_result("A,1,30,2,1,0,2,30,0,0,no")
+  })
+}
+
+test "a blank row counts when lines are numbered" with scenarios {
+  with_tool(() => {
+    expect run_on(",,\nfirm,seats,timeout_minutes\n \nA,none,30\n", one_lockout)
+      == error_result(1, "firms: seats: must be a whole number, on line 4")
+  })
+}
+
 table Padding | text: Str {
   bare        | ""
   space       | " "
