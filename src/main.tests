@@ -173,6 +173,81 @@ test "spaces around any cell of either file make no difference" (
   })
 }
 
+// Some of these are nearly a needed column's name, and one has blank rows inside its quotes.
+table Unused | text: Str {
+  empty      | ""
+  space      | " "
+  note       | "note"
+  capital    | "Firm"
+  longer     | "time.zone"
+  quoted     | "\"x,\n,,\n \ny\""
+}
+
+table BlankCell | text: Str {
+  empty         | ""
+  spaces        | " \t "
+  quoted        | "\"\""
+}
+
+// What a spreadsheet may add to a file. Each goes at its place, counted round and round the file.
+data Clutter {
+  columns: List<(u8, Unused, Unused)>,  // with its name, and what its cells hold
+  blank_rows: List<(u8, List<BlankCell>)>,
+}
+
+fn cluttered(file: Str, clutter: Clutter) -> Text {
+  var rows = List<Text>()
+  for i, line in file.lines() {
+    var cells = line.split(',').map(cell => "{cell}")
+    for (place, name, content) in clutter.columns {
+      cells.insert(Int(place) % (cells.size + 1), if i == 0 { name.text } else { content.text })
+    }
+
+    rows.push(cells.join(","))
+  }
+
+  for (place, cells) in clutter.blank_rows {
+    rows.insert(Int(place) % (rows.size + 1), cells.map(cell => cell.text).join(","))
+  }
+
+  rows.join("\n")
+}
+
+test "blank rows and unused columns never change a report, or get a file refused" (
+  in_licenses: Clutter,
+  in_log: Clutter,
+  entries: List<Entry>,
+  license: SmallLicense,
+) with scenarios {
+  licenses = "firm,seats,timeout_minutes\nA,{license.seats},{license.minutes}\nB,1,30"
+  log = header + exported("A", firm_of(rows_of(entries), license.license()))
+  options = "--target 0 --details"
+  with_tool(() => {
+    expect run_on(cluttered(licenses, in_licenses), cluttered(log, in_log), options)
+      == CommandResult { stdout: run_on(licenses, log, options).stdout }
+  })
+}
+
+test "a blank row or an unused cell may be longer than a megabyte" with scenarios {
+  licenses = each(
+    one_license + ",".repeat(1_100_000),
+    "firm,seats,timeout_minutes,note\nA,1,30," + "x".repeat(1_100_000),
+  )
+
+  with_tool(() => {
+    expect run_on(licenses, one_lockout, "--target 0 --csv")
+      == csv_result("A,1,30,2,1,0,2,30,0,0,no")
+  })
+}
+
+test "what looks like a blank row is kept inside a quoted name" with scenarios {
+  name = "\"A\n,,\n \nB\""
+  with_tool(() => {
+    expect run_on("firm,seats,timeout_minutes\n{name},1,30", header, "--target 0 --csv")
+      == csv_result("{name},1,30,0,0,0,,,,,no")
+  })
+}
+
 test "times are read to the microsecond, and finer digits are dropped" with scenarios {
   (fraction, lockouts) = each(("000001", "1 (from 1 refusal)"), ("0000009", "0 (from 0 refusals)"))
   log = """
