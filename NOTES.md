@@ -3,6 +3,7 @@
 ## Open questions
 - **Should `--by-month` differ from a log that's been cut into months?** The ticket asks for the figures of each piece. But a cut can make two lockouts of one run of retries, and it frees seats before their timeouts, so that a locked-out reader seems to be refused while a seat was free. Rules 1 and 2 forbid that. So lockouts, their outcomes, refusals and seats held are taken from the whole log, and can differ from a piece's when something runs over a month's end.
 - **Should a session with requests in two months count in both?** For now it does, as it would in the pieces, since no rule forbids it. So the Sessions column can add up to more than the firm's sessions.
+- **Should a file be read if only an unused column is malformed?** Rule 14 could be taken that way. For now a file has to be well-formed CSV in UTF-8 throughout, so a stray quote or a Latin-1 letter in a note is a mistake, and so is a row that leaves off an unused cell. A row with nothing but a note isn't blank, and is refused for its empty cells.
 
 ## Rules that must always hold
 1. A reader's quick retries count as one lockout, however many there are, in the log, in a replay and by month.
@@ -18,6 +19,7 @@
 11. With `--by-month`, every month from a firm's earliest event to its latest has exactly one row.
 12. `--by-month` changes nothing else in the report.
 13. A recommendation that leaves out more free-seat refusals than the lockouts allowed always says so, both in the report and in the CSV.
+14. Blank rows and unused columns never change a report, or get a file refused.
 
 ## Other rules
 - Seats count readers, so one on two devices takes one seat. A reader who is refused by a full house while holding one of its seats isn't locked out, even behind their own abandoned session.

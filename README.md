@@ -76,7 +76,7 @@ A row is what the report would say of that month's part of the log, unless somet
 
 ## Input
 
-Both files are CSV with a header. Columns may be in any order, and others are ignored. So are spaces around a cell, though a quoted one has to touch its commas.
+Both files are CSV with a header. Columns may be in any order, and others are ignored. So are spaces around a cell, though a quoted one has to touch its commas. A needed column can't be given twice. A row with nothing but spaces and commas is skipped wherever it is, but counts when lines are numbered.
 
 - **Licenses:** `firm,seats,timeout_minutes`, with one row for each firm.
 - **Log:** `time,firm,reader,event`. A time needs its zone, as in `2026-11-02T09:00:00Z`. An event is `sign_in`, `page`, `sign_out`, `timeout` or `refusal`. Rows may be in any order, but those with the same time must be in the order that they happened.
@@ -112,6 +112,6 @@ Only tested:
 - **The printed report,** with its active and idle time, peaks, warnings, verdict, `--details` and `--timeline`, against slow models on the same kind of logs.
 - **The Renewal section and the CSV,** by examples, and on generated logs, where a license has to have the same figures in both and under Replay. Both have to warn of refusals that are left out exactly when a model server's own counts call for it.
 - **The By month section,** and that it changes nothing else in the report, by examples and on generated logs. Where nothing runs over a month's end, each row has to match the report of that month's part. Where something does, the figures have to match a slow count, and the lockouts and free-seat refusals have to add up to the firm's.
-- **Reading the files and the options,** by examples, padded cells and damaged files. Two firms' generated logs go through the whole command, which has to print their servers' counts.
+- **Reading the files and the options,** by examples, padded cells and damaged files. Generated blank rows and unused columns have to change nothing. Two firms' generated logs go through the whole command, which has to print their servers' counts.
 
 Checked at run time: that each event's time is before the year 10000, which the proofs rely on. The command refuses a later one as a mistake in the file.

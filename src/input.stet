@@ -16,20 +16,43 @@ data EventRow { time: time.Timestamp, firm: Name, reader: Name, event: Kind }
 LicenseRow is csv.Csv
 EventRow is csv.Csv
 
+// What's ignored around a cell.
+const padding = ascii_set(" \t")
+
 fn invalid(line: Int, problem: Str) -> Invalid { Invalid { message: "{problem}, on line {line}" } }
 
 fn check_syntax(rows: csv.LineReader, outcome: csv.LineResult) {
   if outcome is :invalid(kind) { fail invalid(rows.error_line(), "{kind.message()}") }
 }
 
+// A spreadsheet saves a blank line as a row of empty cells, which some programs quote.
+fn is_blank_row(line: [u8]) -> Bool { line.split(',').all(cell => cell.trim() is "" | `""`) }
+
+fn check_header<T: csv.Csv>(names: [Text], line: Int) {
+  for column in csv.column_names<T>() {
+    if names.count(name => name.trim_chars(padding) == column) > 1 {
+      fail invalid(line, "two columns have the same name")
+    }
+  }
+}
+
 // Passes on each row with the number of its line, keeping only one in memory.
 fn each_row<T: csv.Csv + Owned>(take source: io.Reader, handle: fn(T, Size) fails Invalid) {
-  var rows = csv.named_line_reader(',')
-  source.each_line(line => {
-    outcome = rows.add_line(line)
-    check_syntax(rows, outcome)
+  // An unused column may have any name, and cells of any length.
+  var rows = csv.named_line_reader_with(csv.Options {
+    header_rules: csv.HeaderRules { duplicate_names: :first },
+    max_row_bytes: Size.largest(),
+  })
 
-    // A spreadsheet saves a blank line as a row of empty cells.
+  source.each_line(line => {
+    had_header = not rows.names.is_empty()
+
+    // The reader skips an empty line, but still counts it.
+    outcome = rows.add_line(if is_blank_row(line) and not rows.is_mid_row() { "" } else { line })
+    check_syntax(rows, outcome)
+    if not had_header and not rows.names.is_empty() { check_header<T>(rows.names, rows.line) }
+
+    // A row can also be blank if its cells have quotes around spaces or line breaks.
     if outcome is :row and not rows.row.all(cell => cell.trim().is_empty()) {
       row = rows.decode<T>(csv.RecordOptions { trim_cells: true }) catch e {
         fail Invalid { message: "{e}" }
