@@ -325,6 +325,15 @@ test "a mistake in the licenses is named with its line" with scenarios {
   })
 }
 
+test "a mistake in a header is named with the header's own line" with scenarios {
+  with_tool(() => {
+    expect run_on("firm,seats,timeout\nA,1,30\n", one_lockout)
+      == error_result(1, "firms: there's no column called timeout_minutes, on line 1")
+    expect run_on(one_license, "\n\ntime,firm,reader\n")
+      == error_result(1, "events: there's no column called event, on line 3")
+  })
+}
+
 test "an empty log, a missing file and a bad option are errors" with scenarios {
   with_tool(() => {
     expect run_command("acme", input: "")
