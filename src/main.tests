@@ -3,7 +3,7 @@ import server/scenarios { CommandResult, run_command, write_file }
 import ./events { Instant, Kind }
 import ./helpers { Person, firm_of, plain_lines }
 import ./messy { Entry, FewMinutes, SmallLicense, rows_of }
-import ./publisher { FewSeats, Move, Truth, serve, timeout_minutes }
+import ./publisher { FewSeats, Move, Pause, Truth, serve, timeout_minutes }
 
 const sample_licenses: Str = embed "../sample/licenses.csv"
 const sample_log: Str = embed "../sample/log.csv"
@@ -331,6 +331,67 @@ test "a mistake in a header is named with the header's own line" with scenarios 
       == error_result(1, "firms: there's no column called timeout_minutes, on line 1")
     expect run_on(one_license, "\n\ntime,firm,reader\n")
       == error_result(1, "events: there's no column called event, on line 3")
+  })
+}
+
+// A fault in a header, whose last column is a needed one.
+type HeaderFault = missing | misnamed | repeated | open_quote | stray_quote | late_stray_quote
+
+// The faulty header, and what should be said of it. An open quote runs on to the next quote, if
+// any.
+fn spoiled(columns: [Str], fault: HeaderFault, has_later_quote: Bool) -> (Text, Text) {
+  last = columns[columns.size - 1]
+  others = columns[..columns.size - 1].join(",")
+  match fault {
+    :missing => (others, "there's no column called {last}")
+    :misnamed => ("{others},{last}s", "there's no column called {last}")
+    :repeated => ("{last} ,{others},{last}", "two columns have the same name")
+    :open_quote if has_later_quote =>
+      ("{others},\"{last}", "there's text after a cell's closing quote")
+    :open_quote => ("{others},\"{last}", "a quote isn't closed")
+    :stray_quote => ("{others},{last}\"\"", "an unquoted cell contains a quote")
+    :late_stray_quote =>
+      ("\"a\nnote\"x,{others},{last}", "there's text after a cell's closing quote")
+  }
+}
+
+fn blank_lines(rows: [List<BlankCell>]) -> Text {
+  rows.map(cells => cells.map(cell => cell.text).join(",") + "\n").join("")
+}
+
+test "any mistake in a header is named with its line, whatever is above or below it" (
+  is_log: Bool,
+  needed: u8,
+  fault: HeaderFault,
+  above: List<List<BlankCell>>,
+  empty_below: Pause,
+  has_row: Bool,
+) with scenarios {
+  (name, names, row) = if is_log {
+    ("events", "time,firm,reader,event", `2026-11-02T09:00:00Z,"A",ann,page`)
+  } else {
+    ("firms", "firm,seats,timeout_minutes", `"A",1,30`)
+  }
+
+  var columns = names.split(',').list()
+  columns.swap(Int(needed) % columns.size, columns.size - 1)
+  (faulty, problem) = spoiled(columns, fault, has_later_quote: has_row)
+  file = blank_lines(above)
+    + faulty
+    + "\n".repeat(empty_below)
+    + if has_row { "\n{row}" } else { "" }
+  with_tool(() => {
+    ran = if is_log { run_on(one_license, file) } else { run_on(file, one_lockout) }
+    expect ran == error_result(1, "{name}: {problem}, on line {above.size + 1}")
+  })
+}
+
+test "a file with no header is refused on line 1" (rows: List<List<BlankCell>>) with scenarios {
+  with_tool(() => {
+    expect run_on(blank_lines(rows), one_lockout)
+      == error_result(1, "firms: there's no column called firm, on line 1")
+    expect run_on(one_license, blank_lines(rows))
+      == error_result(1, "events: there's no column called time, on line 1")
   })
 }
 
