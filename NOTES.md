@@ -27,6 +27,7 @@
 - A late sign-out holds no seat. With one seat and a 30m timeout, a sign-in at 9:00 and a sign-out at 9:40 make another reader's refusal at 9:35 one "while a seat was free".
 - The log's edges aren't set apart. A seat isn't seen until its first request in the log. A session that's open when the log stops is abandoned, and a reader who's still waiting gave up.
 - Names are compared exactly, apart from spaces around them. The same reader name at two firms is two readers.
+- A file's header is its first row that isn't blank, even if that looks like data. So a file has no header only if it has no such row.
 - Every licensed firm is reported, in the order of its name's bytes, even with no events. A logged firm with no license is an error, and so is a firm with two.
 - A license applies to the whole log. Seats and minutes of timeout run from 1 to a billion, which keeps the arithmetic exact.
 - A timeout that isn't logged comes before anything that's logged at the same time. A logged one keeps its row's place, and so does a replay's timeout that falls at the very time it was logged.

@@ -33,7 +33,7 @@ The first run prints [sample/report.txt](sample/report.txt), where each firm's r
 
 The last three need `--target`, and `--csv` can't be used with `--by-month`, `--details`, `--timeline`, `--add-seats` or `--timeout`.
 
-It exits with 1 for a mistake in a file, and names the line. It exits with 2 for a bad option, or if it can't read or write.
+It exits with 1 for a mistake in a file, and names the line. For a mistake in the header that's the header's own, and for a file with no header it's line 1. It exits with 2 for a bad option, or if it can't read or write.
 
 ## Renewals
 
@@ -112,6 +112,6 @@ Only tested:
 - **The printed report,** with its active and idle time, peaks, warnings, verdict, `--details` and `--timeline`, against slow models on the same kind of logs.
 - **The Renewal section and the CSV,** by examples, and on generated logs, where a license has to have the same figures in both and under Replay. Both have to warn of refusals that are left out exactly when a model server's own counts call for it.
 - **The By month section,** and that it changes nothing else in the report, by examples and on generated logs. Where nothing runs over a month's end, each row has to match the report of that month's part. Where something does, the figures have to match a slow count, and the lockouts and free-seat refusals have to add up to the firm's.
-- **Reading the files and the options,** by examples, padded cells and damaged files. Generated blank rows and unused columns have to change nothing. Two firms' generated logs go through the whole command, which has to print their servers' counts.
+- **Reading the files and the options,** by examples, padded cells and damaged files. Generated blank rows and unused columns have to change nothing, and generated mistakes in a header have to name its line. Two firms' generated logs go through the whole command, which has to print their servers' counts.
 
 Checked at run time: that each event's time is before the year 10000, which the proofs rely on. The command refuses a later one as a mistake in the file.

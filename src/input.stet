@@ -21,8 +21,11 @@ const padding = ascii_set(" \t")
 
 fn invalid(line: Int, problem: Str) -> Invalid { Invalid { message: "{problem}, on line {line}" } }
 
-fn check_syntax(rows: csv.LineReader, outcome: csv.LineResult) {
-  if outcome is :invalid(kind) { fail invalid(rows.error_line(), "{kind.message()}") }
+// A quote may run over several lines. A mistake in the header is put on the first of them.
+fn check_syntax(rows: csv.LineReader, outcome: csv.LineResult, is_header: Bool) {
+  if outcome is :invalid(kind) {
+    fail invalid(if is_header { rows.line } else { rows.error_line() }, "{kind.message()}")
+  }
 }
 
 // A spreadsheet saves a blank line as a row of empty cells, which some programs quote.
@@ -30,9 +33,9 @@ fn is_blank_row(line: [u8]) -> Bool { line.split(',').all(cell => cell.trim() is
 
 fn check_header<T: csv.Csv>(names: [Text], line: Int) {
   for column in csv.column_names<T>() {
-    if names.count(name => name.trim_chars(padding) == column) > 1 {
-      fail invalid(line, "two columns have the same name")
-    }
+    count = names.count(name => name.trim_chars(padding) == column)
+    if count == 0 { fail invalid(line, "there's no column called {column}") }
+    if count > 1 { fail invalid(line, "two columns have the same name") }
   }
 }
 
@@ -45,12 +48,12 @@ fn each_row<T: csv.Csv + Owned>(take source: io.Reader, handle: fn(T, Size) fail
   })
 
   source.each_line(line => {
-    had_header = not rows.names.is_empty()
+    is_header = rows.names.is_empty()
 
     // The reader skips an empty line, but still counts it.
     outcome = rows.add_line(if is_blank_row(line) and not rows.is_mid_row() { "" } else { line })
-    check_syntax(rows, outcome)
-    if not had_header and not rows.names.is_empty() { check_header<T>(rows.names, rows.line) }
+    check_syntax(rows, outcome, is_header)
+    if is_header and not rows.names.is_empty() { check_header<T>(rows.names, rows.line) }
 
     // A row can also be blank if its cells have quotes around spaces or line breaks.
     if outcome is :row and not rows.row.all(cell => cell.trim().is_empty()) {
@@ -63,14 +66,10 @@ fn each_row<T: csv.Csv + Owned>(take source: io.Reader, handle: fn(T, Size) fail
   })
 
   ending = rows.end()
-  check_syntax(rows, ending)
+  check_syntax(rows, ending, is_header: rows.names.is_empty())
 
-  // A file with no rows hasn't had its header checked yet.
-  for column in csv.column_names<T>() {
-    if not rows.names.any(name => name.trim() == column) {
-      fail invalid(1, "there's no column called {column}")
-    }
-  }
+  // A file with no header lacks every column.
+  if rows.names.is_empty() { check_header<T>([], line: 1) }
 }
 
 // Returns the firms by name, with no readers yet.
