@@ -61,3 +61,16 @@ calm, seconds = renew(log, limit=120)
 assert calm == "A,700,30,100000,0,0,389,15,1785,8842,no", calm
 busy, _ = renew(log + rush(15 * DAY + 19 * HOUR), limit=3 * seconds)
 assert busy == "A,700,30,102000,1300,0,402,15,2000,8862,no", busy
+
+# The same goes for a rush at any time, from the log's start to its end, and at a firm that's never
+# quiet. This one has three more readers, who take turns around the clock.
+draw = random.Random(2)
+log += "".join(
+    row(t, 2000 + t // (8 * HOUR) % 3, "page") for t in range(HOUR, 35 * DAY, 4 * 60)
+)
+
+_, seconds = renew(log, limit=120)
+weekday = 7 * draw.randrange(5) + draw.randrange(5)
+at_work = weekday * DAY + draw.randrange(9 * HOUR, 16 * HOUR)
+for start in 0, at_work, draw.randrange(35 * DAY), 35 * DAY:
+    renew(log + rush(start), limit=3 * seconds)
