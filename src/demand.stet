@@ -32,7 +32,15 @@ pub fn Visit.deadline(self, due: Moment) -> Instant {
 pub data Step { at: Instant, visit: Size, index: Size }
 
 // Both lists are in the log's order.
-pub data Demand { readers: Size, visits: List<Visit>, steps: List<Step> }
+pub data Demand {
+  readers: Size,
+  visits: List<Visit>,
+  steps: List<Step>,
+  stretch_size: Size,  // a replay goes through this many steps at a time
+} where stretch_size > 0
+
+// The last stretch runs past the last step, and may have none.
+pub fn Demand.count_stretches(self) -> Size { @steps.size / @stretch_size + 1 }
 
 pub fn Demand.new(past: History) -> Demand {
   var visits = List<Visit>(), steps = List<Step>()
@@ -45,8 +53,12 @@ pub fn Demand.new(past: History) -> Demand {
 
   steps.sort_by(step => step.at)
 
+  // Between stretches, a replay looks at every reader. These sizes keep that a small part of its
+  // work.
+  stretch_size = max(2 * past.readers.size, 1000)
+
   // The copy puts the asks in order in memory too, which saves each replay a cache miss per visit.
-  Demand { readers: past.readers.size, visits: copy visits[..], steps }
+  Demand { readers: past.readers.size, visits: copy visits[..], steps, stretch_size }
 }
 
 fn visits_by(id: ReaderId, reader: Reader) -> List<Visit> {

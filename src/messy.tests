@@ -9,6 +9,7 @@ import ./publisher { FewSeats }
 
 pub type ShortPause = Int where 0 <= it <= 3
 pub type FewMinutes = Int where 1 <= it <= 8
+pub type FewSteps = Int where 1 <= it <= 6
 
 pub const retry_gap = 4m
 pub const idle_after = 2m

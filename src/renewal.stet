@@ -1,5 +1,6 @@
 // Finds the license to offer a firm at its renewal.
 import parallel
+import ./countdown { Countdown }
 import ./demand { Demand }
 import ./events { Period }
 import ./firms { License }
@@ -74,7 +75,7 @@ fn timeouts_to_try(own: Period, offer: Offer) -> List<Period> {
 }
 
 // Fewer seats can mean fewer lockouts, by merging them, so a binary search won't do. This takes
-// away one seat at a time, starting from as many as the readers would ever fill.
+// away one seat at a time, starting from more than the readers could ever fill.
 fn fewest_seats(asked: Demand, timing: Timing, target: Size) -> Candidate {
   claim result.license.timeout == timing.timeout
   claim every tried: Size {
@@ -83,26 +84,11 @@ fn fewest_seats(asked: Demand, timing: Timing, target: Size) -> Candidate {
     }
   }
 
-  ample = asked.readers + 1  // so that the license never fills up
-  var outcome = replay.play(asked, timing, ample)
-  var seats = max(outcome.peak, 1)
-  prove every tried: Size {
-    if tried >= seats and replay.play(asked, timing, tried) returns _ {
-      replay.play(asked, timing, tried) == outcome
-    }
-  } by {
-    replay.spare_seats_change_nothing(asked, timing, ample, tried)
-  }
-
+  var replays = Countdown(asked, timing, asked.readers + 1)
+  var outcome = replays.outcome(), seats = replays.seats
   while seats > 1 {
-    invariant if replay.play(asked, timing, seats) returns played { outcome == played }
-    invariant every tried: Size {
-      if tried >= seats and replay.play(asked, timing, tried) returns _ {
-        replay.play(asked, timing, tried).lockouts <= target
-      }
-    }
-
-    with_fewer = replay.play(asked, timing, seats - 1)
+    replays.take_seat()
+    with_fewer = replays.outcome()
     if with_fewer.lockouts > target { break }
     seats -= 1
     outcome = with_fewer

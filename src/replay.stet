@@ -14,6 +14,15 @@ pub data Outcome {
   peak: Size = 0,
 }
 
+pub fn Outcome.plus(self, later: Outcome) -> Outcome {
+  Outcome {
+    lockouts: @lockouts + later.lockouts,
+    gave_up: @gave_up + later.gave_up,
+    cut_offs: @cut_offs + later.cut_offs,
+    peak: max(@peak, later.peak),
+  }
+}
+
 type Status = arriving | seated | locked_out
 
 // A visit's next step, which is one of its asks or, after the last of them, its sign-out.
@@ -49,53 +58,132 @@ pub fn run(past: History, license: License) -> Outcome {
   play(Demand(past), Timing(past, license.timeout), license.seats)
 }
 
-// The part of `run` that has to be done again for each number of seats.
+// The part of `run` that depends on the number of seats.
 pub fn play(asked: Demand, timing: Timing, seats: Size) -> Outcome {
   claim result.peak <= seats and result.peak <= asked.readers
   claim if result.lockouts > 0 { result.peak == seats }
 
-  var replay = Replay {
-    seating: Seating(seats, asked.readers),
-    timing,
-    last_refusals: List.filled(asked.readers, none),
+  var total = Outcome {}, handover = Handover(asked.readers)
+  for index in 0..asked.count_stretches() {
+    Stretch { outcome, end } = play_stretch(asked, timing, seats, index, handover)
+    total = total.plus(outcome)
+    handover = end
   }
 
-  var agenda = Agenda(asked.visits.size)
-  while agenda.pop(asked.steps) is some(cursor) {
+  total
+}
+
+// All that one stretch of a replay leaves to the next. It has nothing that can no longer matter, so
+// two replays that differed for a while have equal ones again soon after.
+pub type Handover {
+  deadlines: List<Instant?>,
+  last_refusals: List<Moment?>,
+  passed: Size = 0,
+  awaited: List<(Size, Status)>,
+  moved: List<Cursor> = [],  // sorted, since a heap's layout depends on its past
+}
+
+pub Handover is Equal
+
+// What the first stretch starts with.
+pub fn Handover.new(readers: Size) -> Handover {
+  Handover {
+    deadlines: List.filled(readers, none),
+    last_refusals: List.filled(readers, none),
+    awaited: List.filled(readers, next_visit),
+  }
+}
+
+// Its `gave_up` is below zero if it lets in more waiting readers than it turns away.
+pub data Stretch { outcome: Outcome, end: Handover }
+
+// Plays on from `start` until the log's steps in this stretch are behind us.
+pub fn play_stretch(
+  asked: Demand,
+  timing: Timing,
+  seats: Size,
+  index: Size,
+  start: Handover,
+) -> Stretch {
+  claim result.outcome.peak <= seats
+  claim if result.outcome.lockouts > 0 { result.outcome.peak == seats }
+
+  var agenda = Agenda {
+    passed: start.passed,
+    awaited: start.awaited,
+    moved: Heap.of(start.moved, is_sooner),
+  }
+
+  var replay = Replay {
+    seating: Seating(seats, start.deadlines),
+    timing,
+    last_refusals: start.last_refusals,
+  }
+
+  while agenda.passed < (index + 1) * asked.stretch_size and agenda.pop(asked) is some(cursor) {
     invariant if replay.outcome.lockouts > 0 { replay.seating.peak == seats }
 
-    if replay.step(asked.visits[cursor.visit], cursor) is some(next) { agenda.push(next) }
+    visit = asked.visits[cursor.visit]
+    if replay.step(visit, cursor) is some(next) { agenda.push(visit.reader, next) }
   }
 
-  Outcome { ..replay.outcome, peak: replay.seating.peak }
+  Stretch {
+    outcome: Outcome { ..replay.outcome, peak: replay.seating.peak },
+    end: Handover {
+      deadlines: replay.seating.deadlines,
+      last_refusals: still_recent(
+        replay.last_refusals,
+        asked.steps[..agenda.passed],
+        timing.retry_gap,
+      ),
+      passed: agenda.passed,
+      awaited: agenda.awaited,
+      moved: agenda.moved.unordered().sorted_by(cursor => (cursor.at, cursor.head_start)),
+    },
+  }
+}
+
+// Forgets the refusals that are too old for any later ask to be a retry.
+fn still_recent(refusals: [Moment?], passed: [Step], retry_gap: Period) -> List<Moment?> {
+  refusals.map(refusal => {
+    if refusal is some(last) and passed.last() is some(step) and step.at.time - last > retry_gap {
+      none
+    } else {
+      refusal
+    }
+  })
 }
 
 // The steps that are still to come. Most keep their place in the log, so only those that were moved
 // up have to be put in order.
 type Agenda {
-  passed: Size = 0,  // how many of the log's steps are behind us
-  // the step that each visit will take, or last took, at its logged time
+  passed: Size,  // how many of the log's steps are behind us
+  // the step that each reader will take at its logged time, since their visits never overlap
   awaited: List<(Size, Status)>,
-  moved: Heap<Cursor> = Heap(),
+  moved: Heap<Cursor>,
 }
 
-fn Agenda.new(visits: Size) -> Agenda { Agenda { awaited: List.filled(visits, (0, :arriving)) } }
+const next_visit: (Size, Status) = (0, :arriving)
 
-fn Agenda.push(edit self, cursor: Cursor) {
+fn Agenda.push(edit self, reader: ReaderId, cursor: Cursor) {
   if cursor.head_start == 0s {
-    @awaited[cursor.visit] = (cursor.step, cursor.status)
+    @awaited[reader] = (cursor.step, cursor.status)
   } else {
     @moved.push(cursor, is_sooner)
   }
 }
 
-fn Agenda.pop(edit self, logged: [Step]) -> Cursor? {
-  while logged.get(@passed) is some(next) {
-    (step, status) = @awaited[next.visit]
+fn Agenda.pop(edit self, asked: Demand) -> Cursor? {
+  while asked.steps.get(@passed) is some(next) {
+    reader = asked.visits[next.visit].reader
+    (step, status) = @awaited[reader]
     cursor = Cursor { at: next.at, visit: next.visit, step, status }
     if @moved.peek() is some(first) and is_sooner(first, cursor) { break }
     @passed += 1
-    if step == next.index { return cursor }
+    if step == next.index {
+      @awaited[reader] = next_visit
+      return cursor
+    }
   }
 
   @moved.pop(is_sooner)
@@ -192,13 +280,23 @@ fn Replay.ask(edit self, visit: Visit, edit cursor: Cursor) {
   }
 }
 
-// If a license never fills up, any other that has room for its peak gives the same replay.
-pub proof fn spare_seats_change_nothing(asked: Demand, timing: Timing, ample: Size, seats: Size) {
-  require play(asked, timing, ample) returns _, play(asked, timing, seats) returns _
-  require play(asked, timing, ample).peak <= min(seats, ample - 1)
-  claim play(asked, timing, seats) == play(asked, timing, ample)
+// A stretch that never fills a license is the same under any other that has room for its peak.
+pub proof fn spare_seats_change_nothing(
+  asked: Demand,
+  timing: Timing,
+  ample: Size,
+  seats: Size,
+  index: Size,
+  start: Handover,
+) {
+  require play_stretch(asked, timing, ample, index, start) returns _,
+    play_stretch(asked, timing, seats, index, start) returns _
+  require play_stretch(asked, timing, ample, index, start).outcome.peak <= min(seats, ample - 1)
+  claim play_stretch(asked, timing, seats, index, start)
+    == play_stretch(asked, timing, ample, index, start)
 
-  passes = min(play.given(asked, timing, ample).passes(), play.given(asked, timing, seats).passes())
-  peak_never_falls(asked, timing, ample, passes, play.given(asked, timing, ample).passes())
-  stay_alike(asked, timing, ample, seats, passes)
+  ample_passes = play_stretch.given(asked, timing, ample, index, start).passes()
+  passes = min(ample_passes, play_stretch.given(asked, timing, seats, index, start).passes())
+  peak_never_falls(asked, timing, ample, index, start, passes, ample_passes)
+  stay_alike(asked, timing, ample, seats, index, start, passes)
 }

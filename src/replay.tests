@@ -1,6 +1,6 @@
 import ./helpers { Person, Row, firm_of }
 import ./history { Reader, Thresholds }
-import ./messy { Entry, SmallLicense, history_of, retry_gap, rows_of }
+import ./messy { Entry, FewSteps, SmallLicense, history_of, retry_gap, rows_of }
 import ./publisher { FewSeats, Move, serve }
 
 const thresholds = Thresholds { retry_gap: 10m, idle_after: 5m }
@@ -207,6 +207,11 @@ fn modeled(past: History, license: License, gap: Duration) -> Outcome {
   outcome
 }
 
+// A small log would otherwise be played in one stretch.
+fn run_in_stretches(past: History, license: License, stretch_size: FewSteps) -> Outcome {
+  play(Demand { ..Demand(past), stretch_size }, Timing(past, license.timeout), license.seats)
+}
+
 type ShortTimeout = Int where 1 <= it <= 25
 
 test "under any license, a replay agrees with the slow model" (
@@ -215,20 +220,26 @@ test "under any license, a replay agrees with the slow model" (
   new_seats: FewSeats,
   minutes: ShortTimeout,
   logs_timeouts: Bool,
+  stretch_size: FewSteps,
 ) {
   past = History(serve(moves, seats, logs_timeouts).0, thresholds)
   license = License { seats: new_seats, timeout: minutes * 1m }
-  expect run(past, license) == modeled(past, license, thresholds.retry_gap)
+  expected = modeled(past, license, thresholds.retry_gap)
+  expect run(past, license) == expected
+  expect run_in_stretches(past, license, stretch_size) == expected
 }
 
 test "however messy the log, a replay agrees with the slow model" (
   entries: List<Entry>,
   licensed: SmallLicense,
   proposed: SmallLicense,
+  stretch_size: FewSteps,
 ) {
   past = history_of(rows_of(entries), licensed)
   for license in [licensed.license(), proposed.license()] {
-    expect run(past, license) == modeled(past, license, retry_gap)
+    expected = modeled(past, license, retry_gap)
+    expect run(past, license) == expected
+    expect run_in_stretches(past, license, stretch_size) == expected
   }
 }
 

@@ -35,18 +35,18 @@ pub type Seating {
 
 pub type Answer = still_seated | newly_seated | refused
 
-pub fn Seating.new(seats: Size, readers: Size) -> Seating {
-  claim result.seats == seats and result.peak == 0
-  claim result.deadlines.size == readers and result.deadlines.all(deadline => deadline is none)
+// There's an entry for each reader, and those who have a deadline start with a seat.
+pub fn Seating.new(seats: Size, deadlines: [Instant?]) -> Seating {
+  claim result.seats == seats and result.deadlines == deadlines and result.peak == result.held
 
-  Seating {
-    seats,
-    held: 0,
-    peak: 0,
-    deadlines: List.filled(readers, none),
-    reminders: Heap(),
-    next_looks: List.filled(readers, none),
+  var reminders = Heap<Reminder>()
+  for reader, deadline in deadlines {
+    if deadline is some(at) { reminders.push(Reminder { at, reader }, is_sooner) }
   }
+
+  held = reminders.size
+  if held > seats { panic("nobody hands over more seats than there are") }
+  Seating { seats, held, peak: held, deadlines, reminders, next_looks: deadlines }
 }
 
 pub fn Seating.time_out(edit self, now: Instant) {

@@ -1,39 +1,59 @@
 // Why spare seats change nothing: two replays stay in step until one of them runs out of seats.
 part of replay
 
-proof fn peak_never_falls(asked: Demand, timing: Timing, seats: Size, first: Int, last: Int) {
-  require 0 <= first <= last and play.given(asked, timing, seats).reaches(last)
-  claim play.given(asked, timing, seats).after(first).replay.seating.peak
-    <= play.given(asked, timing, seats).after(last).replay.seating.peak
-  claim play.given(asked, timing, seats).after(last).replay.seating.seats == seats
+proof fn peak_never_falls(
+  asked: Demand,
+  timing: Timing,
+  seats: Size,
+  index: Size,
+  start: Handover,
+  first: Int,
+  last: Int,
+) {
+  require 0 <= first <= last
+    and play_stretch.given(asked, timing, seats, index, start).reaches(last)
+  claim play_stretch.given(asked, timing, seats, index, start).after(first).replay.seating.peak
+    <= play_stretch.given(asked, timing, seats, index, start).after(last).replay.seating.peak
+  claim play_stretch.given(asked, timing, seats, index, start).after(last).replay.seating.seats
+    == seats
 
   if last > 0 {
-    peak_never_falls(asked, timing, seats, min(first, last - 1), last - 1)
+    peak_never_falls(asked, timing, seats, index, start, min(first, last - 1), last - 1)
   }
 }
 
-proof fn stay_alike(asked: Demand, timing: Timing, ample: Size, seats: Size, n: Int) {
+proof fn stay_alike(
+  asked: Demand,
+  timing: Timing,
+  ample: Size,
+  seats: Size,
+  index: Size,
+  start: Handover,
+  n: Int,
+) {
   require n >= 0
-    and play.given(asked, timing, ample).reaches(n)
-    and play.given(asked, timing, seats).reaches(n)
-  require play.given(asked, timing, ample).after(n).replay.seating.peak <= min(seats, ample - 1)
+    and play_stretch.given(asked, timing, ample, index, start).reaches(n)
+    and play_stretch.given(asked, timing, seats, index, start).reaches(n)
+  require play_stretch.given(asked, timing, ample, index, start).after(n).replay.seating.peak
+    <= min(seats, ample - 1)
   claim identical(
-    play.given(asked, timing, ample).after(n).agenda,
-    play.given(asked, timing, seats).after(n).agenda,
+    play_stretch.given(asked, timing, ample, index, start).after(n).agenda,
+    play_stretch.given(asked, timing, seats, index, start).after(n).agenda,
   )
   claim is_alike(
-    play.given(asked, timing, ample).after(n).replay,
-    play.given(asked, timing, seats).after(n).replay,
+    play_stretch.given(asked, timing, ample, index, start).after(n).replay,
+    play_stretch.given(asked, timing, seats, index, start).after(n).replay,
   )
 
   if n > 0 {
-    peak_never_falls(asked, timing, ample, n - 1, n)
-    peak_never_falls(asked, timing, seats, n - 1, n)
-    stay_alike(asked, timing, ample, seats, n - 1)
-    if popped(play.given(asked, timing, ample).after(n - 1).agenda, asked) is some(cursor) {
+    peak_never_falls(asked, timing, ample, index, start, n - 1, n)
+    peak_never_falls(asked, timing, seats, index, start, n - 1, n)
+    stay_alike(asked, timing, ample, seats, index, start, n - 1)
+    if popped(play_stretch.given(asked, timing, ample, index, start).after(n - 1).agenda, asked)
+        is some(cursor) {
       steps_alike(
-        play.given(asked, timing, ample).after(n - 1).replay,
-        play.given(asked, timing, seats).after(n - 1).replay,
+        play_stretch.given(asked, timing, ample, index, start).after(n - 1).replay,
+        play_stretch.given(asked, timing, seats, index, start).after(n - 1).replay,
         asked.visits[cursor.visit],
         cursor,
       )
@@ -51,7 +71,7 @@ spec fn is_alike(a: Replay, b: Replay) -> Bool {
 }
 
 // A claim can't edit a value, so these two work on copies.
-fn popped(take agenda: Agenda, asked: Demand) -> Cursor? { agenda.pop(asked.steps) }
+fn popped(take agenda: Agenda, asked: Demand) -> Cursor? { agenda.pop(asked) }
 
 fn stepped(take replay: Replay, visit: Visit, cursor: Cursor) -> (Replay, Cursor?) {
   next = replay.step(visit, cursor)
