@@ -10,13 +10,69 @@ pub type Countdown {
   opening: Handover,
   stretches: List<Stretch>,
 }
+  claim @opening == Handover(@asked.readers) and @stretches.size == @asked.count_stretches()
+
+  // No stretch is out of date.
+  claim every index, stretch in @stretches {
+    stands(stretch, @asked, @timing, @seats, index, start_of(index, @opening, @stretches))
+  }
+
+fn start_of(index: Size, opening: Handover, stretches: [Stretch]) -> read Handover {
+  if index == 0 { opening } else { stretches[index - 1].end }
+}
+
+// Playing it again would give the same, with these seats or with as few as its peak.
+spec fn stands(
+  stretch: Stretch,
+  asked: Demand,
+  timing: Timing,
+  most: Size,
+  index: Size,
+  start: Handover,
+) -> Bool {
+  stretch.outcome.peak <= most and every seats: Size {
+    if stretch.outcome.peak <= seats <= most
+        and replay.play_stretch(asked, timing, seats, index, start) returns played {
+      played == stretch
+    }
+  }
+}
+
+fn play_standing(
+  asked: Demand,
+  timing: Timing,
+  most: Size,
+  index: Size,
+  start: Handover,
+) -> Stretch {
+  claim stands(result, asked, timing, most, index, start)
+
+  stretch = replay.play_stretch(asked, timing, most, index, start)
+  prove every seats: Size {
+    if stretch.outcome.peak <= seats < most
+        and replay.play_stretch(asked, timing, seats, index, start) returns _ {
+      replay.play_stretch(asked, timing, seats, index, start) == stretch
+    }
+  } by {
+    replay.spare_seats_change_nothing(asked, timing, most, seats, index, start)
+  }
+
+  stretch
+}
 
 pub fn Countdown.new(asked: Demand, timing: Timing, seats: Size) -> Countdown {
+  claim identical(result.asked, asked) and result.timing == timing and result.seats == seats
+
   opening = Handover(asked.readers)
   var stretches = List<Stretch>()
   for index in 0..asked.count_stretches() {
-    start = if index == 0 { opening } else { stretches[index - 1].end }
-    stretches.push(replay.play_stretch(asked, timing, seats, index, start))
+    invariant stretches.size == index
+    invariant every i, stretch in stretches {
+      stands(stretch, asked, timing, seats, i, start_of(i, opening, stretches))
+    }
+
+    start = start_of(index, opening, stretches)
+    stretches.push(play_standing(asked, timing, seats, index, start))
   }
 
   Countdown { asked, timing, seats, opening, stretches }
@@ -24,13 +80,24 @@ pub fn Countdown.new(asked: Demand, timing: Timing, seats: Size) -> Countdown {
 
 pub fn Countdown.take_seat(edit self) {
   require @seats > 0
+  claim identical(@asked, old @asked) and @timing == old @timing and @seats == old @seats - 1
 
   @seats -= 1
   var starts_differently = false
   for index in 0..@stretches.size {
+    invariant @stretches.size == old @stretches.size
+    invariant every i in index..@stretches.size { @stretches[i] == (old @stretches)[i] }
+    invariant if index > 0 and not starts_differently {
+      @stretches[index - 1].end == (old @stretches)[index - 1].end
+    }
+
+    invariant every i in 0..index {
+      stands(@stretches[i], @asked, @timing, @seats, i, start_of(i, @opening, @stretches))
+    }
+
     if starts_differently or @stretches[index].outcome.peak > @seats {
-      start = if index == 0 { @opening } else { @stretches[index - 1].end }
-      played = replay.play_stretch(@asked, @timing, @seats, index, start)
+      start = start_of(index, @opening, @stretches)
+      played = play_standing(@asked, @timing, @seats, index, start)
       starts_differently = played.end != @stretches[index].end
       @stretches[index] = played
     }
@@ -38,7 +105,19 @@ pub fn Countdown.take_seat(edit self) {
 }
 
 pub fn Countdown.outcome(self) -> Outcome {
+  // Keeping the stretches changes no figure.
+  claim if replay.play(@asked, @timing, @seats) returns played { result == played }
+
   var total = Outcome {}
-  for stretch in @stretches { total = total.plus(stretch.outcome) }
+  for index, stretch in @stretches {
+    invariant if replay.play.given(@asked, @timing, @seats).reaches(index) {
+      total == replay.play.given(@asked, @timing, @seats).after(index).total
+        and replay.play.given(@asked, @timing, @seats).after(index).handover
+          == start_of(index, @opening, @stretches)
+    }
+
+    total = total.plus(stretch.outcome)
+  }
+
   total
 }

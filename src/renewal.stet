@@ -87,6 +87,16 @@ fn fewest_seats(asked: Demand, timing: Timing, target: Size) -> Candidate {
   var replays = Countdown(asked, timing, asked.readers + 1)
   var outcome = replays.outcome(), seats = replays.seats
   while seats > 1 {
+    invariant identical(replays.asked, asked)
+      and replays.timing == timing
+      and replays.seats == seats
+    invariant if replay.play(asked, timing, seats) returns played { outcome == played }
+    invariant every tried: Size {
+      if tried >= seats and replay.play(asked, timing, tried) returns _ {
+        replay.play(asked, timing, tried).lockouts <= target
+      }
+    }
+
     replays.take_seat()
     with_fewer = replays.outcome()
     if with_fewer.lockouts > target { break }

@@ -65,6 +65,10 @@ pub fn play(asked: Demand, timing: Timing, seats: Size) -> Outcome {
 
   var total = Outcome {}, handover = Handover(asked.readers)
   for index in 0..asked.count_stretches() {
+    invariant handover.deadlines.size == asked.readers
+    invariant total.peak <= seats and total.peak <= asked.readers
+    invariant if total.lockouts > 0 { total.peak == seats }
+
     Stretch { outcome, end } = play_stretch(asked, timing, seats, index, handover)
     total = total.plus(outcome)
     handover = end
@@ -105,7 +109,8 @@ pub fn play_stretch(
   index: Size,
   start: Handover,
 ) -> Stretch {
-  claim result.outcome.peak <= seats
+  claim result.outcome.peak <= seats and result.outcome.peak <= start.deadlines.size
+  claim result.end.deadlines.size == start.deadlines.size
   claim if result.outcome.lockouts > 0 { result.outcome.peak == seats }
 
   var agenda = Agenda {
@@ -121,6 +126,7 @@ pub fn play_stretch(
   }
 
   while agenda.passed < (index + 1) * asked.stretch_size and agenda.pop(asked) is some(cursor) {
+    invariant replay.seating.deadlines.size == start.deadlines.size
     invariant if replay.outcome.lockouts > 0 { replay.seating.peak == seats }
 
     visit = asked.visits[cursor.visit]
