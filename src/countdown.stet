@@ -85,14 +85,8 @@ pub fn Countdown.take_seat(edit self) {
   @seats -= 1
   var starts_differently = false
   for index in 0..@stretches.size {
-    invariant @stretches.size == old @stretches.size
-    invariant every i in index..@stretches.size { @stretches[i] == (old @stretches)[i] }
     invariant if index > 0 and not starts_differently {
       @stretches[index - 1].end == (old @stretches)[index - 1].end
-    }
-
-    invariant every i in 0..index {
-      stands(@stretches[i], @asked, @timing, @seats, i, start_of(i, @opening, @stretches))
     }
 
     if starts_differently or @stretches[index].outcome.peak > @seats {

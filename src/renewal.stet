@@ -91,6 +91,8 @@ fn fewest_seats(asked: Demand, timing: Timing, target: Size) -> Candidate {
       and replays.timing == timing
       and replays.seats == seats
     invariant if replay.play(asked, timing, seats) returns played { outcome == played }
+
+    // No larger number of seats misses the target.
     invariant every tried: Size {
       if tried >= seats and replay.play(asked, timing, tried) returns _ {
         replay.play(asked, timing, tried).lockouts <= target

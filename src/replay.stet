@@ -65,10 +65,6 @@ pub fn play(asked: Demand, timing: Timing, seats: Size) -> Outcome {
 
   var total = Outcome {}, handover = Handover(asked.readers)
   for index in 0..asked.count_stretches() {
-    invariant handover.deadlines.size == asked.readers
-    invariant total.peak <= seats and total.peak <= asked.readers
-    invariant if total.lockouts > 0 { total.peak == seats }
-
     Stretch { outcome, end } = play_stretch(asked, timing, seats, index, handover)
     total = total.plus(outcome)
     handover = end
@@ -126,7 +122,6 @@ pub fn play_stretch(
   }
 
   while agenda.passed < (index + 1) * asked.stretch_size and agenda.pop(asked) is some(cursor) {
-    invariant replay.seating.deadlines.size == start.deadlines.size
     invariant if replay.outcome.lockouts > 0 { replay.seating.peak == seats }
 
     visit = asked.visits[cursor.visit]

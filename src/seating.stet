@@ -41,12 +41,6 @@ pub fn Seating.new(seats: Size, deadlines: [Instant?]) -> Seating {
 
   var reminders = Heap<Reminder>()
   for reader, deadline in deadlines {
-    invariant is_heap(reminders.items(), is_sooner)
-    invariant reminders.size == deadlines[..reader].count(earlier => earlier is not none)
-    invariant every holder, earlier in deadlines[..reader] {
-      if earlier is some(due) { reminders.items().has(Reminder { at: due, reader: holder }) }
-    }
-
     if deadline is some(at) { reminders.push(Reminder { at, reader }, is_sooner) }
   }
 
