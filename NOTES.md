@@ -20,6 +20,7 @@
 12. `--by-month` changes nothing else in the report.
 13. A recommendation that leaves out more free-seat refusals than the lockouts allowed always says so, both in the report and in the CSV.
 14. Blank rows and unused columns never change a report, or get a file refused.
+15. One busy evening makes a renewal take three times as long at most.
 
 ## Other rules
 - Seats count readers, so one on two devices takes one seat. A reader who is refused by a full house while holding one of its seats isn't locked out, even behind their own abandoned session.

@@ -59,7 +59,7 @@ The CSV has these columns:
 
 `lockouts` and `free_seat_refusals` are the log's. The `new_` cells are the recommendation's, or empty. `check_log` is `yes` if the firm's report would have that warning, or the section "Check the log".
 
-The search replays the log once for each timeout and each seat that it takes away, and shares the timeouts among the cores. A year of 200 readers, about a million events, takes 5 to 30 seconds on four cores. The slowest, where all 200 were once in at the same time, is up to 100 seconds of one core's time.
+The search takes away one seat at a time, and replays only the stretches of the log that this can change. It shares the timeouts among the cores. On four cores, five weeks of 2,000 readers, about a million events, take 1 to 2 seconds with `--target 2%`, even if they all try on one evening. A year of them takes about 10 seconds and 2 GB. The slowest is a target so loose that the seats are full all day: `--target 100%` takes 10 to 20 seconds for a million events.
 
 ## By month
 
@@ -99,8 +99,8 @@ Proved, for every log, however little it keeps to the license:
 - **Occupancy.** The seats held at any instant are the firm's sessions that have begun and not ended.
 - **Refusals.** Each refusal is counted once. It's "while a seat was free" exactly when fewer seats were held than the firm has. Otherwise it's of "a reader who had a seat" if they held one, and part of exactly one lockout if they didn't.
 - **The log's lockouts.** Quick retries make exactly one lockout, however many there are. A pause longer than the retry gap, or getting in, separates two. The number of lockouts in which the reader gave up is exact. Which ones those were is only tested.
-- **Replays.** Occupancy never exceeds the seat count. A reader who asks gets a seat unless others hold every one. A seat is freed when its reader signs out or its deadline comes, and never to make room for someone else. When each reader asks or signs out, and each seat's deadline, are only tested.
-- **Renewals.** The timeouts tried are exactly the firm's own and the shorter ones on offer. Each one's seats keep the replay's lockouts within the target, and so does any larger number. One seat fewer, if that leaves any, doesn't. Each row's figures are those of a replay of its license. The recommended timeout qualifies, none that qualifies needs fewer seats, and a tie goes to the longest. A percentage is rounded down. The replay's counts and the number of visits, on which all of this rests, are only tested.
+- **Replays.** Occupancy never exceeds the seat count. A reader who asks gets a seat unless others hold every one. A seat is freed when its reader signs out or its deadline comes, and never to make room for someone else. When each reader asks or signs out, and each seat's deadline, are only tested. A long log is replayed in stretches, and it's only tested that each takes up where the last left off.
+- **Renewals.** The timeouts tried are exactly the firm's own and the shorter ones on offer. Each one's seats keep the replay's lockouts within the target, and so does any larger number. One seat fewer, if that leaves any, doesn't. Each row's figures are those of a fresh replay of its license, though the search reuses stretches. The recommended timeout qualifies, none that qualifies needs fewer seats, and a tie goes to the longest. A percentage is rounded down. The replay's counts and the number of visits, on which all of this rests, are only tested.
 - **By month.** Every month from a firm's earliest event to its latest has exactly one row, oldest first, and no other month has one. A row counts exactly its month's refusals while a seat was free, the lockouts that began in it, and those of them that are marked as given up. Its peak is at least the seats held at any of its refusals. Which month a time falls in is only tested, and so are a month's sessions and its exact peak.
 
 These rules are proved of the parts that do the counting, and not of reading the files or printing the report. The rules on sessions, refusals and lockouts also rely on those parts being handed each reader's sign-outs, timeouts and refusals as they were logged, in the order of time. That is only tested.
@@ -108,10 +108,11 @@ These rules are proved of the parts that do the counting, and not of reading the
 Only tested:
 
 - **That an unchanged replay gives the real lockouts,** if the log kept to the license. It's tried on logs from a model of the publisher's server, with ties between timeouts and other events, on generated logs that no server wrote, on every short log in a small world of two readers and one seat, and on a million events.
-- **The counts of any replay,** including that its quick retries make one lockout, against a slow model. The logs have early and late timeouts, missing sign-ins and more readers than seats. Putting their newest rows first has to change nothing.
+- **The counts of any replay,** including that its quick retries make one lockout, against a slow model. The logs have early and late timeouts, missing sign-ins and more readers than seats. Putting their newest rows first has to change nothing, and so does replaying them in very short stretches.
 - **The printed report,** with its active and idle time, peaks, warnings, verdict, `--details` and `--timeline`, against slow models on the same kind of logs.
 - **The Renewal section and the CSV,** by examples, and on generated logs, where a license has to have the same figures in both and under Replay. Both have to warn of refusals that are left out exactly when a model server's own counts call for it.
+- **That a short rush doesn't make a renewal over three times as slow,** on a million events, with the rush at several times of day.
 - **The By month section,** and that it changes nothing else in the report, by examples and on generated logs. Where nothing runs over a month's end, each row has to match the report of that month's part. Where something does, the figures have to match a slow count, and the lockouts and free-seat refusals have to add up to the firm's.
 - **Reading the files and the options,** by examples, padded cells and damaged files. Generated blank rows and unused columns have to change nothing, and generated mistakes in a header have to name its line. Two firms' generated logs go through the whole command, which has to print their servers' counts.
 
-Checked at run time: that each event's time is before the year 10000, which the proofs rely on. The command refuses a later one as a mistake in the file.
+Checked at run time: that each event's time is before the year 10000, which the proofs rely on. The command refuses a later one as a mistake in the file. And that a stretch of a replay starts with no more seats held than there are.

@@ -38,6 +38,7 @@ spec fn stands(
   }
 }
 
+// This is `play_stretch`, with the proof that seats above its peak can be taken away.
 fn play_standing(
   asked: Demand,
   timing: Timing,
