@@ -1,8 +1,6 @@
 # Notes
 
 ## Open questions
-- **Should `--by-month` differ from a log that's been cut into months?** The ticket asks for the figures of each piece. But a cut can make two lockouts of one run of retries, and it frees seats before their timeouts, so that a locked-out reader seems to be refused while a seat was free. Rules 1 and 2 forbid that. So lockouts, their outcomes, refusals and seats held are taken from the whole log, and can differ from a piece's when something runs over a month's end.
-- **Should a session with requests in two months count in both?** For now it does, as it would in the pieces, since no rule forbids it. So the Sessions column can add up to more than the firm's sessions.
 - **Should a file be read if only an unused column is malformed?** Rule 14 could be taken that way. For now a file has to be well-formed CSV in UTF-8 throughout, so a stray quote or a Latin-1 letter in a note is a mistake, and so is a row that leaves off an unused cell. A row with nothing but a note isn't blank, and is refused for its empty cells.
 
 ## Rules that must always hold
@@ -42,5 +40,7 @@
 - A LIMIT or an offered timeout is written in plain digits, with no sign, separator or spaces. A percentage's point needs a digit on each side.
 - If `--offer` is given twice, the last list is used, as with any other option.
 - The CSV has each firm's name as it was read. Unlike the report it keeps control characters, and it doesn't mark a name that a spreadsheet would take for a formula.
+- Months are counted from the whole log, and not from a log that's been cut into months. That goes for lockouts, their outcomes, refusals and seats held.
+- A session counts in each month where it has a request.
 - Under By month, a lockout belongs to the month of its first try, and so does giving up. A reader who's refused at 23:58 on a month's last day, and gets in at 00:02, didn't give up.
 - A month's peak is the most seats held at any of its sign-ins, page requests and refusals, including seats that are still held from the month before. A seat that only runs on into a month adds no row, and doesn't change a row of zeros.

@@ -89,7 +89,11 @@ Without `--target`, a firm with ten million events takes about 20 seconds and 2.
 - A **lockout** is one reader's run of retries while others held every seat. It ends when they get in, or stop for longer than the retry gap. Refusals while a seat was free, or while the reader had one, are reported separately and aren't replayed.
 - In a **replay**, readers ask at their logged times. One who gets in sooner than they really did has the same session, that much sooner. One who had given up stays for the median length of the firm's sessions under the replayed timeout. One who is newly refused tries again at each remaining request of their session, as one lockout. That lockout goes on into their next session, if it starts within the retry gap.
 
-A replay is an estimate, since no log shows people who had stopped trying, or how they'd act under another license.
+A replay is an estimate, since no log shows people who had stopped trying, or how they'd act under another license. These limits can change a figure too:
+
+- The median of an even number of sessions is the longer of the middle two. For a firm with few sessions, that can add a seat.
+- Coming back only to sign out isn't a cut-off, however long the pause.
+- Repeated rows count twice, so exports that overlap have too many refusals.
 
 ## What's proved, and what's tested
 
