@@ -1,8 +1,5 @@
 # Notes
 
-## Open questions
-- **Should a file be read if only an unused column is malformed?** Rule 14 could be taken that way. For now a file has to be well-formed CSV in UTF-8 throughout, so a stray quote or a Latin-1 letter in a note is a mistake, and so is a row that leaves off an unused cell. A row with nothing but a note isn't blank, and is refused for its empty cells.
-
 ## Rules that must always hold
 1. A reader's quick retries count as one lockout, however many there are, in the log, in a replay and by month.
 2. A session with no sign-out ends at its timeout.
@@ -17,7 +14,7 @@
 11. With `--by-month`, every month from a firm's earliest event to its latest has exactly one row.
 12. `--by-month` changes nothing else in the report.
 13. A recommendation that leaves out more free-seat refusals than the lockouts allowed always says so, both in the report and in the CSV.
-14. Blank rows and unused columns never change a report, or get a file refused.
+14. In a file of well-formed CSV in UTF-8, blank rows and unused columns never change a report, or get the file refused.
 15. One busy evening makes a renewal take three times as long at most.
 
 ## Other rules

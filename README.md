@@ -78,6 +78,8 @@ A row is what the report would say of that month's part of the log, unless somet
 
 Both files are CSV with a header. Columns may be in any order, and others are ignored. So are spaces around a cell, though a quoted one has to touch its commas. A needed column can't be given twice. A row with nothing but spaces and commas is skipped wherever it is, but counts when lines are numbered.
 
+A file has to be well-formed CSV in UTF-8 throughout, even in an unused column. So a stray quote or a Latin-1 letter in a note is a mistake, and so is a row that leaves off an unused cell. A row with nothing but a note isn't blank, and is refused for its empty cells.
+
 - **Licenses:** `firm,seats,timeout_minutes`, with one row for each firm.
 - **Log:** `time,firm,reader,event`. A time needs its zone, as in `2026-11-02T09:00:00Z`. An event is `sign_in`, `page`, `sign_out`, `timeout` or `refusal`. Rows may be in any order, but those with the same time must be in the order that they happened.
 
