@@ -1,15 +1,75 @@
-// These tests run the real main on a simulated machine.
+// How a test runs the real main, on a simulated machine. The tests are in end_to_end/, by subject.
 import server/scenarios { CommandResult, run_command, write_file }
 import ./events { Instant, Kind }
-import ./helpers { Person, firm_of, plain_lines }
+import ./helpers { Person, Row, firm_of, plain_lines }
 import ./messy { Entry, FewMinutes, SmallLicense, rows_of }
 import ./publisher { FewSeats, Move, Pause, Truth, serve, timeout_minutes }
 
-const sample_licenses: Str = embed "../sample/licenses.csv"
-const sample_log: Str = embed "../sample/log.csv"
-const sample_report: Str = embed "../sample/report.txt"
+pub const licenses_header = "firm,seats,timeout_minutes\n"
+pub const log_header = "time,firm,reader,event\n"
 
-const header = "time,firm,reader,event\n"
+// The whole of each file that the command is given.
+pub type Files { licenses: List<u8>, log: List<u8> }
+
+pub fn Files.new(licenses: [u8], log: [u8]) -> Files { Files { licenses, log } }
+
+// Files that have these rows, below the usual headers.
+pub fn with_headers(licenses: Str, log: Str = "") -> Files {
+  Files(licenses_header + licenses, log_header + log)
+}
+
+pub const sample_licenses: Str = embed "../sample/licenses.csv"
+pub const sample_log: Str = embed "../sample/log.csv"
+pub const sample = Files(sample_licenses, sample_log)
+
+// Where the command is told to find the log.
+pub table LogSource | operand: Str  | is_piped: Bool {
+  file              | "log.csv"     | false
+  missing_file      | "missing.csv" | false
+  standard_input    | ""            | true
+  dash              | "-"           | true
+}
+
+// Each run has a new machine.
+pub fn Files.run(self, options: Str = "", source: LogSource = :file) -> CommandResult {
+  (saved, piped) = if source.is_piped { (@log[..0], @log[..]) } else { (@log[..], @log[..0]) }
+  files = [("licenses.csv", @licenses[..]), ("log.csv", saved)]
+  var ran = CommandResult {}
+  scenarios.run(main, autostart: false, files: files, () => {
+    ran = run_command("licenses.csv {source.operand} {options}", input: piped)
+  })
+
+  ran
+}
+
+// The lines of a run that has to succeed, without the spaces that align them.
+pub fn Files.printed(self, options: Str = "") -> List<Text> {
+  ran = @run(options)
+  expect (ran.exit_code, ran.stderr) == (0, "")
+  plain_lines(ran.stdout)
+}
+
+pub fn error_result(exit_code: u8, message: Str) -> CommandResult {
+  CommandResult { exit_code, stderr: "turned-away: {message}\n" }
+}
+
+pub fn csv_result(rows: Str) -> CommandResult {
+  columns = "firm,seats,timeout_minutes,visits,lockouts,free_seat_refusals,"
+    + "new_seats,new_timeout_minutes,new_lockouts,new_cut_offs,check_log"
+  CommandResult { stdout: "{columns}\n{rows}\n" }
+}
+
+// A firm's rows, newest first, except that those with the same time keep their order.
+pub fn exported(name: Str, firm: Firm) -> Text {
+  var rows = List<(Instant, Text)>()
+  for reader, log in firm.readers {
+    for event in log {
+      rows.push((event.at, "{event.at.time},{name},{reader},{event.kind.name}\n"))
+    }
+  }
+
+  rows.sorted_by(((at, _)) => (-at.time.seconds(), at.line)).map(row => row.1).join("")
+}
 
 fn with_tool(scene: fn()) {
   files = [
@@ -21,54 +81,11 @@ fn with_tool(scene: fn()) {
   scenarios.run(main, autostart: false, files: files.map(x => (x.0, x.1.bytes)), scene)
 }
 
-fn error_result(exit_code: u8, message: Str) -> CommandResult {
-  CommandResult { exit_code, stderr: "turned-away: {message}\n" }
-}
-
 // The lines that a command prints, without the spaces that align them.
 fn printed(arguments: Str, log: Str = "") -> List<Text> {
   ran = run_command(arguments, input: log)
   expect (ran.exit_code, ran.stderr) == (0, "")
   plain_lines(ran.stdout)
-}
-
-test "the sample gives its report, from a file or standard input" with scenarios {
-  with_tool(() => {
-    expected = CommandResult { stdout: sample_report }
-    expect run_command("licenses log") == expected
-    expect run_command("licenses", input: sample_log) == expected
-    expect run_command("licenses -", input: "\u{feff}" + sample_log.replace("\n", "\r\n"))
-      == expected
-  })
-}
-
-test "the log needn't be in order" with scenarios {
-  backward = header + sample_log.lines()[1..].reversed().join("\n")
-  with_tool(() => {
-    expect run_command("licenses", input: backward) == CommandResult { stdout: sample_report }
-  })
-}
-
-test "columns are found by name, and times may have any offset" with scenarios {
-  log = """
-    event,note,reader,firm,time
-    sign_in,x, ann ,Acme,2026-01-05T09:00:00Z
-    ,,,,
-    sign_out,y,ann,Acme,2026-01-05T10:02:00+01:00
-    """
-
-  with_tool(() => {
-    expect run_command("acme", input: log).stdout.contains("Seat time active           2m (100%)\n")
-  })
-}
-
-test "a header or a blank row may have spaces after its commas, like any other row" with scenarios {
-  log = each(
-    "time, firm, reader, event\n2026-01-05T09:00:00Z, Acme, ann, sign_in\n",
-    header + ", , ,\n2026-01-05T09:00:00Z, Acme, ann, sign_in\n",
-  )
-
-  with_tool(() => { expect printed("acme", log).has("Sessions 1 (1 abandoned)") })
 }
 
 const one_license = "firm,seats,timeout_minutes\nA,1,30\n"
@@ -86,24 +103,6 @@ fn run_on(licenses: Str, log: Str, options: Str = "") -> CommandResult {
   run_command("firms events {options}")
 }
 
-test "unused columns may have the same name" with scenarios {
-  licenses = each(
-    "firm,note,seats,timeout_minutes,note\nA,x,1,30,y\n",
-    "firm,seats,timeout_minutes,note,note\nA,1,30,x,y\n",
-  )
-
-  log = """
-    time,firm,reader,event, ,\u{20}
-    2026-11-02T09:00:00Z,A,ann,sign_in,,
-    2026-11-02T09:01:00Z,A,bob,refusal,,
-    2026-11-02T09:04:00Z,A,ann,sign_out,,
-    """
-
-  with_tool(() => {
-    expect run_on(licenses, log, "--target 0 --csv") == csv_result("A,1,30,2,1,0,2,30,0,0,no")
-  })
-}
-
 test "a needed column can't be given twice" with scenarios {
   log = """
 
@@ -119,68 +118,11 @@ test "a needed column can't be given twice" with scenarios {
   })
 }
 
-test "a blank row is skipped, wherever it is and however many cells it has" with scenarios {
-  log = " \n , ,,\n" + one_lockout.replace("event\n", "event\n,\n") + "\n  \n,,,,,,\n"
-  with_tool(() => {
-    expect run_on(",,\n{one_license} \n", log, "--target 0 --csv")
-      == csv_result("A,1,30,2,1,0,2,30,0,0,no")
-  })
-}
-
 test "a blank row counts when lines are numbered" with scenarios {
   with_tool(() => {
     expect run_on(",,\nfirm,seats,timeout_minutes\n \nA,none,30\n", one_lockout)
       == error_result(1, "firms: seats: must be a whole number, on line 4")
   })
-}
-
-table Padding | text: Str {
-  bare        | ""
-  space       | " "
-  tab         | "\t"
-}
-
-// Puts the paddings around the cells in turn, starting again when they run out.
-fn padded(file: Str, paddings: [(Padding, Padding)]) -> Text {
-  var text = "", count = 0
-  for line in file.lines() {
-    var cells = List<Text>()
-    for cell in line.split(',') {
-      (before, after) = paddings[count % paddings.size]
-      cells.push("{before.text}{cell}{after.text}")
-      count += 1
-    }
-
-    text.add(cells.join(",") + "\n")
-  }
-
-  text
-}
-
-type Paddings = List<(Padding, Padding)> where it.size > 0
-
-test "spaces around any cell of either file make no difference" (
-  paddings: Paddings,
-  has_events: Bool,
-) with scenarios {
-  licenses = "firm,seats,timeout_minutes\n,,\nAbbott & Cole,2,30\n"
-  rows = sample_log.lines().filter(line => has_events and line.contains("Abbott"))
-  log = header + ",,,\n" + rows.join("\n")
-  with_tool(() => {
-    write_file("plain", licenses)
-    write_file("padded", padded(licenses, paddings))
-    expect printed("padded --details", padded(log, paddings)) == printed("plain --details", log)
-  })
-}
-
-// Some of these are nearly a needed column's name, and one has blank rows inside its quotes.
-table Unused | text: Str {
-  empty      | ""
-  space      | " "
-  note       | "note"
-  capital    | "Firm"
-  longer     | "time.zone"
-  quoted     | "\"x,\n,,\n \ny\""
 }
 
 table BlankCell | text: Str {
@@ -189,99 +131,9 @@ table BlankCell | text: Str {
   quoted        | "\"\""
 }
 
-// What a spreadsheet may add to a file. Each goes at its place, counted round and round the file.
-data Clutter {
-  columns: List<(u8, Unused, Unused)>,  // with its name, and what its cells hold
-  blank_rows: List<(u8, List<BlankCell>)>,
-}
-
-fn cluttered(file: Str, clutter: Clutter) -> Text {
-  var rows = List<Text>()
-  for i, line in file.lines() {
-    var cells = line.split(',').map(cell => "{cell}")
-    for (place, name, content) in clutter.columns {
-      cells.insert(Int(place) % (cells.size + 1), if i == 0 { name.text } else { content.text })
-    }
-
-    rows.push(cells.join(","))
-  }
-
-  for (place, cells) in clutter.blank_rows {
-    rows.insert(Int(place) % (rows.size + 1), cells.map(cell => cell.text).join(","))
-  }
-
-  rows.join("\n")
-}
-
-test "blank rows and unused columns never change a report, or get a file refused" (
-  in_licenses: Clutter,
-  in_log: Clutter,
-  entries: List<Entry>,
-  license: SmallLicense,
-) with scenarios {
-  licenses = "firm,seats,timeout_minutes\nA,{license.seats},{license.minutes}\nB,1,30"
-  log = header + exported("A", firm_of(rows_of(entries), license.license()))
-  options = "--target 0 --details"
-  with_tool(() => {
-    expect run_on(cluttered(licenses, in_licenses), cluttered(log, in_log), options)
-      == CommandResult { stdout: run_on(licenses, log, options).stdout }
-  })
-}
-
-test "a blank row or an unused cell may be longer than a megabyte" with scenarios {
-  licenses = each(
-    one_license + ",".repeat(1_100_000),
-    "firm,seats,timeout_minutes,note\nA,1,30," + "x".repeat(1_100_000),
-  )
-
-  with_tool(() => {
-    expect run_on(licenses, one_lockout, "--target 0 --csv")
-      == csv_result("A,1,30,2,1,0,2,30,0,0,no")
-  })
-}
-
-test "what looks like a blank row is kept inside a quoted name" with scenarios {
-  name = "\"A\n,,\n \nB\""
-  with_tool(() => {
-    expect run_on("firm,seats,timeout_minutes\n{name},1,30", header, "--target 0 --csv")
-      == csv_result("{name},1,30,0,0,0,,,,,no")
-  })
-}
-
-test "times are read to the microsecond, and finer digits are dropped" with scenarios {
-  (fraction, lockouts) = each(("000001", "1 (from 1 refusal)"), ("0000009", "0 (from 0 refusals)"))
-  log = """
-    time,firm,reader,event
-    2026-01-05T09:00:00Z,Acme,ann,sign_in
-    2026-01-05T09:01:00.{fraction}Z,Acme,ann,sign_out
-    2026-01-05T09:01:00Z,Acme,bob,refusal
-    """
-
-  with_tool(() => { expect printed("acme", log).has("Lockouts {lockouts}") })
-}
-
-test "names keep their case, and can't send control characters to the terminal" with scenarios {
-  log = """
-    time,firm,reader,event
-    2026-01-05T09:00:00Z,a,ann,sign_in
-    2026-01-05T09:00:00Z,a,Ann,sign_in
-    2026-01-05T09:00:00Z,B\u{1b}c,x\u{1b}c,sign_in
-    """
-
-  with_tool(() => {
-    write_file("odd", "firm,seats,timeout_minutes\na,2,30\nB\u{1b}c,1,30\n")
-    lines = printed("odd --details", log)
-    expect not lines.any(line => line.contains("\u{1b}"))
-    expect lines.filter(line => line.contains("idle timeout")) == [
-      "B\u{fffd}c: 1 seat, 30m idle timeout, 1 reader",
-      "a: 2 seats, 30m idle timeout, 2 readers",
-    ]
-  })
-}
-
 test "a firm with no events is still reported" with scenarios {
   with_tool(() => {
-    expect run_command("acme", input: header).stdout
+    expect run_command("acme", input: log_header).stdout
       .starts_with("Acme: 1 seat, 30m idle timeout, 0 readers\n")
   })
 }
@@ -307,7 +159,7 @@ test "a mistake in the log is named with its line, and nothing is printed" with 
   )
 
   with_tool(() => {
-    expect run_command("acme", input: header + row)
+    expect run_command("acme", input: log_header + row)
       == error_result(1, "standard input: {problem}, on line 2")
   })
 }
@@ -429,7 +281,7 @@ test "the options choose what's replayed" with scenarios {
 test "by default, a replay adds a tenth more seats or halves the timeout" with scenarios {
   with_tool(() => {
     write_file("large", "firm,seats,timeout_minutes\nAcme,41,15\n")
-    lines = printed("large", header)
+    lines = printed("large", log_header)
     expect lines.has("More seats 46 15m 0 0 0 0")
     expect lines.has("Shorter timeout 41 7m 30s 0 0 0 0")
   })
@@ -563,20 +415,8 @@ test "any well-formed log gets a report, however little sense it makes" (
     .map(((stamp, person, kind)) => "{stamp.text},Acme,{person.name},{kind.name}\n")
     .join("")
   with_tool(() => {
-    expect printed("acme --details --timeline", header + log).has("Replay")
+    expect printed("acme --details --timeline", log_header + log).has("Replay")
   })
-}
-
-// A firm's rows, newest first, except that those with the same time keep their order.
-fn exported(name: Str, firm: Firm) -> Text {
-  var rows = List<(Instant, Text)>()
-  for reader, log in firm.readers {
-    for event in log {
-      rows.push((event.at, "{event.at.time},{name},{reader},{event.kind.name}\n"))
-    }
-  }
-
-  rows.sorted_by(((at, _)) => (-at.time.seconds(), at.line)).map(row => row.1).join("")
 }
 
 fn expect_truth(lines: [Text], seats: FewSeats, truth: Truth) {
@@ -601,7 +441,7 @@ test "each firm's report prints what its server saw, though their readers share 
   licenses = "Birch,{second.1},{timeout_minutes}\nAcme,{first.1},{timeout_minutes}\n"
   with_tool(() => {
     write_file("both", "firm,seats,timeout_minutes\n" + licenses)
-    lines = printed("both", header + exported("Birch", birch) + exported("Acme", acme))
+    lines = printed("both", log_header + exported("Birch", birch) + exported("Acme", acme))
     split =
       lines.find_where(line => line.starts_with("Birch:")) else panic("every firm is reported")
     expect_truth(lines[..split], first.1, acme_truth)
@@ -731,7 +571,7 @@ test "by default, the cut-offs allowed are a tenth of the visits" with scenarios
   (visits, allowed) = each((99, 9), (100, 10))
   session = "2026-01-05T09:00:00Z,Acme,ann,sign_in\n2026-01-05T09:00:00Z,Acme,ann,sign_out\n"
   with_tool(() => {
-    expect printed("acme --target 3", header + session.repeat(visits))
+    expect printed("acme --target 3", log_header + session.repeat(visits))
       .has("Visits: {visits}. Lockouts allowed: 3. Cut-offs allowed: {allowed}.")
   })
 }
@@ -745,7 +585,7 @@ test "--retry-gap applies to a renewal" with scenarios {
 }
 
 test "a renewal's large numbers have commas, like the rest of the report" with scenarios {
-  log = header + "2026-01-05T09:00:00Z,Acme,ann,sign_in"
+  log = log_header + "2026-01-05T09:00:00Z,Acme,ann,sign_in"
   with_tool(() => {
     write_file("large", "firm,seats,timeout_minutes\nAcme,1000000000,1000000000\n")
     lines = printed("large --target 1000000000 --cut-offs 1000 --offer 999999999", log)
@@ -782,12 +622,6 @@ test "--csv is refused beside an option that only the report uses" with scenario
   (other, value) =
     each(("--details", ""), ("--timeline", ""), ("--add-seats", "1"), ("--timeout", "5m"))
   expect_refused("--target 0 --csv {other} {value}", "--csv can't be used with {other}")
-}
-
-fn csv_result(rows: Str) -> CommandResult {
-  columns = "firm,seats,timeout_minutes,visits,lockouts,free_seat_refusals,"
-    + "new_seats,new_timeout_minutes,new_lockouts,new_cut_offs,check_log"
-  CommandResult { stdout: "{columns}\n{rows}\n" }
 }
 
 test "--csv prints a row for each firm in place of the report" with scenarios {
@@ -839,7 +673,7 @@ test "the CSV keeps a name as it is, and quotes it only if it has to" with scena
   name = each("O'Neil; Park", "=Law", "007", "Åberg\tLaw", "\"Two\nlines\"", "\"Two\rlines\"")
   with_tool(() => {
     write_file("odd", "firm,seats,timeout_minutes\n{name},1,30\n")
-    expect run_command("odd --target 0 --csv", input: header)
+    expect run_command("odd --target 0 --csv", input: log_header)
       == csv_result("{name},1,30,0,0,0,,,,,no")
   })
 }
@@ -864,9 +698,9 @@ test "a renewal says that it leaves out refusals while a seat was free" with sce
 
   with_tool(() => {
     write_file("firms", "firm,seats,timeout_minutes\nA,2,30\n")
-    write_file("events", header + refused_with_room)
+    write_file("events", log_header + refused_with_room)
     expect_renewals("firms events", "--target 0 --offer 15", [renewal])
-    expect printed("firms --target 0", header + "{refused_with_room}\n".repeat(500)).last()
+    expect printed("firms --target 0", log_header + "{refused_with_room}\n".repeat(500)).last()
       == "Check the log: this leaves out 1,000 refusals while a seat was free."
   })
 }
@@ -882,7 +716,7 @@ test "the CSV marks a recommendation that leaves out more refusals than allowed"
 
   with_tool(() => {
     write_file("firms", "firm,seats,timeout_minutes\nA,2,30\nB,2,30\nC,2,30\n")
-    expect run_command("firms --target 1 --csv", input: "{header}{refused_with_room}\n{others}")
+    expect run_command("firms --target 1 --csv", input: "{log_header}{refused_with_room}\n{others}")
       == csv_result("A,2,30,1,0,2,1,30,0,0,yes\nB,2,30,1,0,1,1,30,0,0,no\nC,2,30,0,0,2,,,,,no")
   })
 }
@@ -894,7 +728,7 @@ test "the report and the CSV both warn if a server's free-seat refusals exceed t
   is_near: Bool,
 ) with scenarios {
   (firm, truth) = serve(moves, seats, logs_timeouts: true)
-  log = header + exported("Acme", firm)
+  log = log_header + exported("Acme", firm)
   refused = truth.free_refusals
   visits = truth.sessions + truth.gave_up
   target: Limit = if is_near { :count(max(refused - each(0, 1), 0)) } else { wanted }
@@ -930,7 +764,7 @@ test "a license has the same figures under Replay, under Renewal and in the CSV"
   offered: FewMinutes,
 ) with scenarios {
   rows = rows_of([Entry { pause: 0, person: :ann, kind: :sign_in }] + entries)
-  log = header + exported("Acme", firm_of(rows, license.license()))
+  log = log_header + exported("Acme", firm_of(rows, license.license()))
   command = "small --target {target - 1} --cut-offs 50% --offer {offered} --retry-gap 2m"
   with_tool(() => {
     write_file("small", "firm,seats,timeout_minutes\nAcme,{license.seats},{license.minutes}\n")
@@ -962,7 +796,7 @@ fn expect_months(
 ) {
   with_tool(() => {
     write_file("firms", "firm,seats,timeout_minutes\n" + licenses)
-    write_file("events", header + log)
+    write_file("events", log_header + log)
     expect_added("firms events {options}", "--by-month", previous, tables)
   })
 }
@@ -1072,7 +906,7 @@ test "a month's large numbers have commas, and its year has four digits" with sc
   (stamp, month) = each((Stamp.earliest, "0000-01"), (Stamp.latest, "9999-12"))
   log = "{stamp.text},Acme,ann,refusal\n".repeat(1000) + "{stamp.text},Acme,ann,sign_in"
   with_tool(() => {
-    expect printed("acme --by-month", header + log).last_items(2)
+    expect printed("acme --by-month", log_header + log).last_items(2)
       == ["Month Sessions Lockouts Gave up Free-seat refusals Peak", "{month} 1 0 0 1,000 1"]
   })
 }
@@ -1111,15 +945,15 @@ test "if nothing runs over a month's end, each row is the report of that month's
   })
 
   command = "small --retry-gap {gap}m" + if has_lists { " --details --timeline" } else { "" }
-  log = header + parts[1] + parts[0]
+  log = log_header + parts[1] + parts[0]
   with_tool(() => {
     write_file("small", "firm,seats,timeout_minutes\nAcme,{license.seats},{license.minutes}\n")
     lines = printed("{command} --by-month", log)
     at = lines.find("By month") else panic("the firm has events")
     expect lines[at + 2..at + 5] == [
-      "1970-01 {month_figures(printed(command, header + parts[0]))}",
+      "1970-01 {month_figures(printed(command, log_header + parts[0]))}",
       "1970-02 0 0 0 0 0",
-      "1970-03 {month_figures(printed(command, header + parts[1]))}",
+      "1970-03 {month_figures(printed(command, log_header + parts[1]))}",
     ]
 
     expect lines[..at - 1] + lines[at + 5..] == printed(command, log)
