@@ -1,9 +1,9 @@
 // How a test runs the real main, on a simulated machine. The tests are in end_to_end/, by subject.
 import server/scenarios { CommandResult, run_command, write_file }
 import ./events { Instant, Kind }
-import ./helpers { Person, Row, firm_of, plain_lines }
+import ./helpers { Person, firm_of, plain_lines }
 import ./messy { Entry, FewMinutes, SmallLicense, rows_of }
-import ./publisher { FewSeats, Move, Pause, Truth, serve, timeout_minutes }
+import ./publisher { FewSeats, Move, Truth, serve, timeout_minutes }
 
 pub const licenses_header = "firm,seats,timeout_minutes\n"
 pub const log_header = "time,firm,reader,event\n"
@@ -88,184 +88,10 @@ fn printed(arguments: Str, log: Str = "") -> List<Text> {
   plain_lines(ran.stdout)
 }
 
-const one_license = "firm,seats,timeout_minutes\nA,1,30\n"
-
-const one_lockout = """
-  time,firm,reader,event
-  2026-11-02T09:00:00Z,A,ann,sign_in
-  2026-11-02T09:01:00Z,A,bob,refusal
-  2026-11-02T09:04:00Z,A,ann,sign_out
-  """
-
-fn run_on(licenses: Str, log: Str, options: Str = "") -> CommandResult {
-  write_file("firms", licenses)
-  write_file("events", log)
-  run_command("firms events {options}")
-}
-
-test "a needed column can't be given twice" with scenarios {
-  log = """
-
-    time,firm,reader,event,event
-    2026-11-02T09:00:00Z,A,ann,sign_in,page
-    2026-11-02T09:01:00Z,A,bob,refusal,page
-    2026-11-02T09:04:00Z,A,ann,sign_out,page
-    """
-
-  with_tool(() => {
-    expect run_on(one_license, log)
-      == error_result(1, "events: two columns have the same name, on line 2")
-  })
-}
-
-test "a blank row counts when lines are numbered" with scenarios {
-  with_tool(() => {
-    expect run_on(",,\nfirm,seats,timeout_minutes\n \nA,none,30\n", one_lockout)
-      == error_result(1, "firms: seats: must be a whole number, on line 4")
-  })
-}
-
-table BlankCell | text: Str {
-  empty         | ""
-  spaces        | " \t "
-  quoted        | "\"\""
-}
-
 test "a firm with no events is still reported" with scenarios {
   with_tool(() => {
     expect run_command("acme", input: log_header).stdout
       .starts_with("Acme: 1 seat, 30m idle timeout, 0 readers\n")
-  })
-}
-
-test "a mistake in the log is named with its line, and nothing is printed" with scenarios {
-  (row, problem) = each(
-    ("2026-01-05T09:00:00Z,Other,ann,page", "Other has no license"),
-    ("2026-01-05T09:00:00Z,Acme, ,page", "reader: can't be blank"),
-    (
-      "2026-01-05 09:00:00,Acme,ann,page",
-      "time: must be a date and time, such as 2026-01-02T03:04:05Z",
-    ),
-    (
-      "9999-12-31T23:59:59-01:00,Acme,ann,page",
-      "time: must be a date and time, such as 2026-01-02T03:04:05Z",
-    ),
-    (
-      "2026-01-05T09:00:00Z,Acme,ann,login",
-      "event: must be one of the allowed values (sign_in, page, sign_out, timeout, refusal)",
-    ),
-    ("2026-01-05T09:00:00Z,Acme", "a row has a different number of cells than the header"),
-    ("\"2026", "a quote isn't closed"),
-  )
-
-  with_tool(() => {
-    expect run_command("acme", input: log_header + row)
-      == error_result(1, "standard input: {problem}, on line 2")
-  })
-}
-
-test "a mistake in the licenses is named with its line" with scenarios {
-  (row, problem) = each(
-    ("Acme,2,30", "Acme already has a license"),
-    ("Other,0,30", "seats: must be 1 to 1000000000"),
-    ("Other,1,0", "timeout_minutes: must be 1 to 1000000000"),
-  )
-
-  with_tool(() => {
-    write_file("bad", "firm,seats,timeout_minutes\nAcme,1,30\n{row}\n")
-    expect run_command("bad log") == error_result(1, "bad: {problem}, on line 3")
-  })
-}
-
-test "a mistake in a header is named with the header's own line" with scenarios {
-  with_tool(() => {
-    expect run_on("firm,seats,timeout\nA,1,30\n", one_lockout)
-      == error_result(1, "firms: there's no column called timeout_minutes, on line 1")
-    expect run_on(one_license, "\n\ntime,firm,reader\n")
-      == error_result(1, "events: there's no column called event, on line 3")
-  })
-}
-
-// A fault in a header, whose last column is a needed one.
-type HeaderFault = missing | misnamed | repeated | open_quote | stray_quote | late_stray_quote
-
-// The faulty header, and what should be said of it. An open quote runs on to the next quote, if
-// any.
-fn spoiled(columns: [Str], fault: HeaderFault, has_later_quote: Bool) -> (Text, Text) {
-  last = columns[columns.size - 1]
-  others = columns[..columns.size - 1].join(",")
-  match fault {
-    :missing => (others, "there's no column called {last}")
-    :misnamed => ("{others},{last}s", "there's no column called {last}")
-    :repeated => ("{last} ,{others},{last}", "two columns have the same name")
-    :open_quote if has_later_quote =>
-      ("{others},\"{last}", "there's text after a cell's closing quote")
-    :open_quote => ("{others},\"{last}", "a quote isn't closed")
-    :stray_quote => ("{others},{last}\"\"", "an unquoted cell contains a quote")
-    :late_stray_quote =>
-      ("\"a\nnote\"x,{others},{last}", "there's text after a cell's closing quote")
-  }
-}
-
-fn blank_lines(rows: [List<BlankCell>]) -> Text {
-  rows.map(cells => cells.map(cell => cell.text).join(",") + "\n").join("")
-}
-
-test "any mistake in a header is named with its line, whatever is above or below it" (
-  is_log: Bool,
-  needed: u8,
-  fault: HeaderFault,
-  above: List<List<BlankCell>>,
-  empty_below: Pause,
-  has_row: Bool,
-) with scenarios {
-  (name, names, row) = if is_log {
-    ("events", "time,firm,reader,event", `2026-11-02T09:00:00Z,"A",ann,page`)
-  } else {
-    ("firms", "firm,seats,timeout_minutes", `"A",1,30`)
-  }
-
-  var columns = names.split(',').list()
-  columns.swap(Int(needed) % columns.size, columns.size - 1)
-  (faulty, problem) = spoiled(columns, fault, has_later_quote: has_row)
-  file = blank_lines(above)
-    + faulty
-    + "\n".repeat(empty_below)
-    + if has_row { "\n{row}" } else { "" }
-  with_tool(() => {
-    ran = if is_log { run_on(one_license, file) } else { run_on(file, one_lockout) }
-    expect ran == error_result(1, "{name}: {problem}, on line {above.size + 1}")
-  })
-}
-
-test "a file with no header is refused on line 1" (rows: List<List<BlankCell>>) with scenarios {
-  with_tool(() => {
-    expect run_on(blank_lines(rows), one_lockout)
-      == error_result(1, "firms: there's no column called firm, on line 1")
-    expect run_on(one_license, blank_lines(rows))
-      == error_result(1, "events: there's no column called time, on line 1")
-  })
-}
-
-test "an empty log, a missing file and a bad option are errors" with scenarios {
-  with_tool(() => {
-    expect run_command("acme", input: "")
-      == error_result(1, "standard input: there's no column called time, on line 1")
-    expect run_command("acme x") == error_result(2, "\"x\": no such file or folder")
-    expect run_command("licenses log --retry-gap 0s").exit_code == 2
-  })
-}
-
-test "a damaged log is reported on or refused, and never crashes the program" (
-  position: u16,
-  byte: u8,
-) with scenarios {
-  var log = copy sample_log.bytes
-  log[Int(position) % log.size] = byte
-  with_tool(() => {
-    write_file("damaged", log)
-    ran = run_command("licenses damaged")
-    expect ran.exit_code == if ran.stdout.is_empty() { 1 } else { 0 }
   })
 }
 
@@ -595,35 +421,6 @@ test "a renewal's large numbers have commas, like the rest of the report" with s
   })
 }
 
-fn expect_refused(options: Str, problem: Str) {
-  with_tool(() => {
-    ran = run_command("licenses log {options}")
-    expect (ran.exit_code, ran.stdout) == (2, "")
-    expect ran.stderr.lines()[0].contains(problem)
-  })
-}
-
-test "a renewal's option is named if it has a bad value, or no target" with scenarios {
-  (options, problem) = each(
-    ("--target 100.01%", "--target"),
-    ("--target -1", "--target"),
-    ("--target", "--target"),
-    ("--target 0 --cut-offs 1.5", "--cut-offs"),
-    ("--target 0 --offer 20,0", "--offer"),
-    ("--cut-offs 10%", "--cut-offs needs --target"),
-    ("--offer 20", "--offer needs --target"),
-    ("--csv", "--csv needs --target"),
-  )
-
-  expect_refused(options, problem)
-}
-
-test "--csv is refused beside an option that only the report uses" with scenarios {
-  (other, value) =
-    each(("--details", ""), ("--timeline", ""), ("--add-seats", "1"), ("--timeout", "5m"))
-  expect_refused("--target 0 --csv {other} {value}", "--csv can't be used with {other}")
-}
-
 test "--csv prints a row for each firm in place of the report" with scenarios {
   (limits, abbott) = each(
     ("--target 0", "Abbott & Cole,2,30,4,1,1,3,30,0,0,yes"),
@@ -909,11 +706,6 @@ test "a month's large numbers have commas, and its year has four digits" with sc
     expect printed("acme --by-month", log_header + log).last_items(2)
       == ["Month Sessions Lockouts Gave up Free-seat refusals Peak", "{month} 1 0 0 1,000 1"]
   })
-}
-
-test "--by-month and --csv are both named if they're used together" with scenarios {
-  others = each("--target 0", "", "--offer 20 --details")
-  expect_refused("{others} --csv --by-month", "--csv can't be used with --by-month")
 }
 
 // The first figure on each of the report's lines that By month has a column for.
