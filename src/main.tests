@@ -71,6 +71,22 @@ pub fn exported(name: Str, firm: Firm) -> Text {
   rows.sorted_by(((at, _)) => (-at.time.seconds(), at.line)).map(row => row.1).join("")
 }
 
+// With the option `added`, the report has these sections after each `previous` one, and is
+// otherwise unchanged. An empty one stands for a firm that gets none.
+pub fn Files.expect_added(self, options: Str, added: Str, previous: Str, additions: [Str]) {
+  var sections = List<Text>(), count = 0
+  for section in @run(options).stdout.trim_end().split_text("\n\n") {
+    sections.push(section)
+    if section.starts_with("  {previous}") {
+      if not additions[count].is_empty() { sections.push(additions[count]) }
+      count += 1
+    }
+  }
+
+  expect count == additions.size
+  expect @run("{options} {added}") == CommandResult { stdout: sections.join("\n\n") + "\n" }
+}
+
 fn with_tool(scene: fn()) {
   files = [
     ("licenses", sample_licenses),
@@ -112,135 +128,6 @@ fn expect_added(arguments: Str, added: Str, previous: Str, additions: [Str]) {
   expect count == additions.size
   expect run_command("{arguments} {added}")
     == CommandResult { stdout: sections.join("\n\n") + "\n" }
-}
-
-fn expect_renewals(arguments: Str, added: Str, renewals: [Str]) {
-  expect_added(arguments, added, "Replay", renewals)
-}
-
-test "--target adds a Renewal section, with each shorter timeout on offer once" with scenarios {
-  renewals: List<Str> = [
-    """
-        Renewal
-          Visits: 4. Lockouts allowed: 0. Cut-offs allowed: 1.
-                            Seats  Timeout  Lockouts  Gave up  Cut off  Peak
-          Meets the target      3      30m         0        0        0     3
-          Recommended           2      15m         0        0        1     2
-          Too many cut off      2       5m         0        0        4     2
-          Renew at 2 seats (now 2), 15m idle timeout (now 30m).
-          Check the log: this leaves out 1 refusal while a seat was free.
-      """,
-    """
-        Renewal
-          Visits: 3. Lockouts allowed: 0. Cut-offs allowed: 1.
-                            Seats  Timeout  Lockouts  Gave up  Cut off  Peak
-          Recommended           2      20m         0        0        0     2
-          Meets the target      2      15m         0        0        0     2
-          Meets the target      2       5m         0        0        0     2
-          Renew at 2 seats (now 1), 20m idle timeout (now 20m).
-      """,
-  ]
-
-  with_tool(
-    () => expect_renewals("licenses log", "--target 0 --cut-offs 1 --offer 5,15,45,15", renewals)
-  )
-}
-
-test "one seat isn't recommended if it meets the target and two don't" with scenarios {
-  log = """
-    time,firm,reader,event
-    2026-11-02T09:00:00Z,Marsh,ann,sign_in
-    2026-11-02T09:01:00Z,Marsh,bob,sign_in
-    2026-11-02T09:02:00Z,Marsh,cy,refusal
-    2026-11-02T09:03:00Z,Marsh,bob,sign_out
-    2026-11-02T09:04:00Z,Marsh,cy,sign_in
-    2026-11-02T09:05:00Z,Marsh,bob,refusal
-    2026-11-02T09:06:00Z,Marsh,cy,sign_out
-    2026-11-02T09:07:00Z,Marsh,bob,sign_in
-    2026-11-02T09:08:00Z,Marsh,cy,refusal
-    2026-11-02T09:09:00Z,Marsh,bob,sign_out
-    2026-11-02T09:20:00Z,Marsh,ann,sign_out
-    """
-
-  renewal = """
-      Renewal
-        Visits: 5. Lockouts allowed: 2. Cut-offs allowed: 0.
-                     Seats  Timeout  Lockouts  Gave up  Cut off  Peak
-        Recommended      3      30m         0        0        0     3
-        Renew at 3 seats (now 2), 30m idle timeout (now 30m).
-    """
-
-  with_tool(() => {
-    write_file("marsh", "firm,seats,timeout_minutes\nMarsh,2,30\n")
-    write_file("events", log)
-    expect_renewals("marsh events", "--target 2 --offer 30", [renewal])
-  })
-}
-
-test "a firm may have too many seats, or no visits, whatever else is replayed" with scenarios {
-  log = """
-    time,firm,reader,event
-    2026-11-02T09:00:00Z,Roomy,ann,sign_in
-    2026-11-02T09:20:00Z,Roomy,bob,sign_in
-    2026-11-02T09:25:00Z,Roomy,bob,sign_out
-    2026-11-02T09:00:00Z,Quiet,dee,refusal
-    """
-
-  renewals: List<Str> = [
-    """
-        Renewal
-          No visits were logged, so there's nothing to recommend.
-      """,
-    """
-        Renewal
-          Visits: 2. Lockouts allowed: 0. Cut-offs allowed: 0.
-                            Seats  Timeout  Lockouts  Gave up  Cut off  Peak
-          Meets the target      2   1h 30m         0        0        0     2
-          Meets the target      2       1h         0        0        0     2
-          Meets the target      2      45m         0        0        0     2
-          Meets the target      2      30m         0        0        0     2
-          Recommended           1      20m         0        0        0     1
-          Meets the target      1      15m         0        0        0     1
-          Meets the target      1      10m         0        0        0     1
-          Meets the target      1       5m         0        0        0     1
-          Renew at 1 seat (now 10), 20m idle timeout (now 1h 30m).
-      """,
-  ]
-
-  others = each("", " --add-seats 2 --timeout 7m --details", " --timeline")
-  with_tool(() => {
-    write_file("roomy", "firm,seats,timeout_minutes\nRoomy,10,90\nQuiet,3,30\n")
-    write_file("events", log)
-    expect_renewals("roomy events{others}", "--target 0%", renewals)
-  })
-}
-
-test "by default, the cut-offs allowed are a tenth of the visits" with scenarios {
-  (visits, allowed) = each((99, 9), (100, 10))
-  session = "2026-01-05T09:00:00Z,Acme,ann,sign_in\n2026-01-05T09:00:00Z,Acme,ann,sign_out\n"
-  with_tool(() => {
-    expect printed("acme --target 3", log_header + session.repeat(visits))
-      .has("Visits: {visits}. Lockouts allowed: 3. Cut-offs allowed: {allowed}.")
-  })
-}
-
-test "--retry-gap applies to a renewal" with scenarios {
-  with_tool(() => {
-    expect printed("licenses log --target 1").has("Recommended 1 20m 1 1 0 1")
-    lines = printed("licenses log --target 1 --retry-gap 59s")
-    expect lines.last() == "Renew at 2 seats (now 1), 20m idle timeout (now 20m)."
-  })
-}
-
-test "a renewal's large numbers have commas, like the rest of the report" with scenarios {
-  log = log_header + "2026-01-05T09:00:00Z,Acme,ann,sign_in"
-  with_tool(() => {
-    write_file("large", "firm,seats,timeout_minutes\nAcme,1000000000,1000000000\n")
-    lines = printed("large --target 1000000000 --cut-offs 1000 --offer 999999999", log)
-    expect lines.has("Visits: 1. Lockouts allowed: 1,000,000,000. Cut-offs allowed: 1,000.")
-    expect lines.last()
-      == "Renew at 1 seat (now 1,000,000,000), 16666666h 40m idle timeout (now 16666666h 40m)."
-  })
 }
 
 test "--csv prints a row for each firm in place of the report" with scenarios {
@@ -303,26 +190,6 @@ const refused_with_room = """
   2026-11-02T09:02:00Z,A,cy,refusal
   2026-11-02T09:04:00Z,A,ann,sign_out
   """
-
-test "a renewal says that it leaves out refusals while a seat was free" with scenarios {
-  renewal = """
-      Renewal
-        Visits: 1. Lockouts allowed: 0. Cut-offs allowed: 0.
-                          Seats  Timeout  Lockouts  Gave up  Cut off  Peak
-        Recommended           1      30m         0        0        0     1
-        Meets the target      1      15m         0        0        0     1
-        Renew at 1 seat (now 2), 30m idle timeout (now 30m).
-        Check the log: this leaves out 2 refusals while a seat was free.
-    """
-
-  with_tool(() => {
-    write_file("firms", "firm,seats,timeout_minutes\nA,2,30\n")
-    write_file("events", log_header + refused_with_room)
-    expect_renewals("firms events", "--target 0 --offer 15", [renewal])
-    expect printed("firms --target 0", log_header + "{refused_with_room}\n".repeat(500)).last()
-      == "Check the log: this leaves out 1,000 refusals while a seat was free."
-  })
-}
 
 test "the CSV marks a recommendation that leaves out more refusals than allowed" with scenarios {
   others = """
