@@ -3,7 +3,6 @@ import server/scenarios { CommandResult, run_command, write_file }
 import ./events { Instant }
 import ./helpers { Person, firm_of, plain_lines }
 import ./messy { Entry, FewMinutes, SmallLicense, rows_of }
-import ./publisher { FewSeats, Move, serve, timeout_minutes }
 
 pub const licenses_header = "firm,seats,timeout_minutes\n"
 pub const log_header = "time,firm,reader,event\n"
@@ -71,6 +70,12 @@ pub fn exported(name: Str, firm: Firm) -> Text {
   rows.sorted_by(((at, _)) => (-at.time.seconds(), at.line)).map(row => row.1).join("")
 }
 
+// The files of one firm, called Acme.
+pub fn files_of(firm: Firm) -> Files {
+  license = "Acme,{firm.license.seats},{firm.license.timeout.seconds() / 60}"
+  with_headers(license, exported("Acme", firm))
+}
+
 // With the option `added`, the report has these sections after each `previous` one, and is
 // otherwise unchanged. An empty one stands for a firm that gets none.
 pub fn Files.expect_added(self, options: Str, added: Str, previous: Str, additions: [Str]) {
@@ -85,6 +90,12 @@ pub fn Files.expect_added(self, options: Str, added: Str, previous: Str, additio
 
   expect count == additions.size
   expect @run("{options} {added}") == CommandResult { stdout: sections.join("\n\n") + "\n" }
+}
+
+// The words that follow a label in the report.
+pub fn figures_after(lines: [Text], label: Str) -> List<Text> {
+  line = lines.first_where(line => line.starts_with(label)) else panic("the report has that line")
+  line.trim_prefix(label).words().map(word => "{word}")
 }
 
 fn with_tool(scene: fn()) {
@@ -128,149 +139,6 @@ fn expect_added(arguments: Str, added: Str, previous: Str, additions: [Str]) {
   expect count == additions.size
   expect run_command("{arguments} {added}")
     == CommandResult { stdout: sections.join("\n\n") + "\n" }
-}
-
-test "--csv prints a row for each firm in place of the report" with scenarios {
-  (limits, abbott) = each(
-    ("--target 0", "Abbott & Cole,2,30,4,1,1,3,30,0,0,yes"),
-    ("--target 33.33% --cut-offs 25%", "Abbott & Cole,2,30,4,1,1,2,30,1,0,no"),
-  )
-
-  with_tool(() => {
-    expect run_command("licenses log {limits} --csv")
-      == csv_result("{abbott}\n\"Birch, Dunn LLP\",1,20,3,1,0,2,20,0,0,no")
-  })
-}
-
-test "the CSV has firms with no visits, and marks those whose log needs checking" with scenarios {
-  licenses = """
-    firm,seats,timeout_minutes
-    Roomy,1000000000,90
-    Quiet,3,30
-    Late,1,30
-    "The ""New"" Firm",2,15
-    """
-
-  log = """
-    time,firm,reader,event
-    2026-11-02T09:00:00Z,Roomy,ann,sign_in
-    2026-11-02T09:20:00Z,Roomy,bob,sign_in
-    2026-11-02T09:25:00Z,Roomy,bob,sign_out
-    2026-11-02T09:00:00Z,Quiet,dee,refusal
-    2026-11-02T09:00:00Z,Late,ann,sign_in
-    2026-11-02T09:31:00Z,Late,bob,refusal
-    2026-11-02T09:32:00Z,Late,ann,timeout
-    """
-
-  rows = """
-    Late,1,30,2,1,0,1,30,0,0,yes
-    Quiet,3,30,0,0,1,,,,,no
-    Roomy,1000000000,90,2,0,0,1,20,0,0,no
-    "The ""New"" Firm",2,15,0,0,0,,,,,no
-    """
-
-  with_tool(() => {
-    write_file("four", licenses)
-    expect run_command("four --target 0 --csv", input: log) == csv_result(rows)
-  })
-}
-
-test "the CSV keeps a name as it is, and quotes it only if it has to" with scenarios {
-  name = each("O'Neil; Park", "=Law", "007", "Åberg\tLaw", "\"Two\nlines\"", "\"Two\rlines\"")
-  with_tool(() => {
-    write_file("odd", "firm,seats,timeout_minutes\n{name},1,30\n")
-    expect run_command("odd --target 0 --csv", input: log_header)
-      == csv_result("{name},1,30,0,0,0,,,,,no")
-  })
-}
-
-const refused_with_room = """
-  2026-11-02T09:00:00Z,A,ann,sign_in
-  2026-11-02T09:01:00Z,A,bob,refusal
-  2026-11-02T09:02:00Z,A,cy,refusal
-  2026-11-02T09:04:00Z,A,ann,sign_out
-  """
-
-test "the CSV marks a recommendation that leaves out more refusals than allowed" with scenarios {
-  others = """
-    2026-11-02T09:00:00Z,B,ann,sign_in
-    2026-11-02T09:01:00Z,B,bob,refusal
-    2026-11-02T09:04:00Z,B,ann,sign_out
-    2026-11-02T09:01:00Z,C,bob,refusal
-    2026-11-02T09:02:00Z,C,cy,refusal
-    """
-
-  with_tool(() => {
-    write_file("firms", "firm,seats,timeout_minutes\nA,2,30\nB,2,30\nC,2,30\n")
-    expect run_command("firms --target 1 --csv", input: "{log_header}{refused_with_room}\n{others}")
-      == csv_result("A,2,30,1,0,2,1,30,0,0,yes\nB,2,30,1,0,1,1,30,0,0,no\nC,2,30,0,0,2,,,,,no")
-  })
-}
-
-test "the report and the CSV both warn if a server's free-seat refusals exceed the target" (
-  moves: List<Move>,
-  seats: FewSeats,
-  wanted: Limit,
-  is_near: Bool,
-) with scenarios {
-  (firm, truth) = serve(moves, seats, logs_timeouts: true)
-  log = log_header + exported("Acme", firm)
-  refused = truth.free_refusals
-  visits = truth.sessions + truth.gave_up
-  target: Limit = if is_near { :count(max(refused - each(0, 1), 0)) } else { wanted }
-  is_warned = visits > 0 and refused > target.allowed(visits)
-  noun = if refused == 1 { "refusal" } else { "refusals" }
-  warning: Text = "Check the log: this leaves out {refused} {noun} while a seat was free."
-  with_tool(() => {
-    write_file("one", "firm,seats,timeout_minutes\nAcme,{seats},{timeout_minutes}\n")
-    lines = printed("one --target {target}", log)
-    expect lines.filter(line => line.contains("Check the log"))
-      == if is_warned { [warning] } else { [] }
-    expect printed("one --target {target} --csv", log)[1]
-      .ends_with(if is_warned { ",yes" } else { ",no" })
-  })
-}
-
-// The words that follow a label in the report.
-fn figures_after(lines: [Text], label: Str) -> List<Text> {
-  line = lines.first_where(line => line.starts_with(label)) else panic("the report has that line")
-  line.trim_prefix(label).words().map(word => "{word}")
-}
-
-// A row of Replay or Renewal ends with its seats, its timeout and four counts.
-fn table_row(line: Str) -> List<Text>? {
-  cells = line.words().list().last_items(6).map(word => "{word}")
-  if cells.count(cell => cell.to_int() is not none) == 5 { cells } else { none }
-}
-
-test "a license has the same figures under Replay, under Renewal and in the CSV" (
-  entries: List<Entry>,
-  license: SmallLicense,
-  target: FewSeats,
-  offered: FewMinutes,
-) with scenarios {
-  rows = rows_of([Entry { pause: 0, person: :ann, kind: :sign_in }] + entries)
-  log = log_header + exported("Acme", firm_of(rows, license.license()))
-  command = "small --target {target - 1} --cut-offs 50% --offer {offered} --retry-gap 2m"
-  with_tool(() => {
-    write_file("small", "firm,seats,timeout_minutes\nAcme,{license.seats},{license.minutes}\n")
-    lines = printed("{command} --timeout {offered}m", log)
-    shown = lines.filter_map(line => table_row(line))
-    expect shown.size == if offered < license.minutes { 5 } else { 4 }
-    for row in shown {
-      expect shown.all(other => other[..2] != row[..2] or other == row)
-    }
-
-    best = figures_after(lines, "Recommended")
-    logged = ["Visits:", "Lockouts", "Refusals while a seat was free"].map(
-      label => "{figures_after(lines, label)[0].trim_suffix(".")}"
-    )
-    check_log = if lines.any(line => line.starts_with("Check the log")) { "yes" } else { "no" }
-    expect run_command("{command} --csv", input: log) == csv_result(
-      "Acme,{license.seats},{license.minutes},{logged.join(",")},"
-        + "{best[0]},{best[1].trim_suffix("m")},{best[2]},{best[4]},{check_log}"
-    )
-  })
 }
 
 fn expect_months(
