@@ -120,3 +120,28 @@ test "a license has the same figures under Replay, under Renewal and in the CSV"
       + "{best[0]},{best[1].trim_suffix("m")},{best[2]},{best[4]},{check_log}"
   )
 }
+
+test "the median of two sessions is the longer, which can add a seat" with scenarios {
+  log = """
+    2026-11-02T09:00:00Z,A,ann,sign_in
+    2026-11-02T09:01:00Z,A,bob,refusal
+    2026-11-02T09:02:00Z,A,ann,sign_out
+    2026-11-02T09:20:00Z,A,cy,sign_in
+    2026-11-02T09:21:00Z,A,dee,refusal
+    2026-11-02T09:48:00Z,A,cy,sign_out
+    """
+
+  expect with_headers("A,1,30", log).run("--target 0 --offer 30 --csv")
+    == csv_result("A,1,30,4,2,0,3,30,0,0,no")
+}
+
+test "coming back only to sign out isn't a cut-off" with scenarios {
+  log = """
+    2026-11-02T09:00:00Z,A,ann,sign_in
+    2026-11-02T09:10:00Z,A,bob,refusal
+    2026-11-02T09:25:00Z,A,ann,sign_out
+    """
+
+  expect with_headers("A,1,30", log).run("--target 0 --cut-offs 0 --csv")
+    == csv_result("A,1,30,2,1,0,1,10,0,0,no")
+}

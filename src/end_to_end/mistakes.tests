@@ -41,6 +41,29 @@ test "a mistake in the licenses is named with its line" with scenarios {
     == error_result(1, "licenses.csv: {problem}, on line 3")
 }
 
+test "a firm's name in the log has to have the same case as in its license" with scenarios {
+  log = "2026-11-02T09:00:00Z,A,ann,sign_in\n2026-11-02T09:01:00Z,a,bob,refusal\n"
+  expect with_headers("A,1,30", log).run()
+    == error_result(1, "log.csv: a has no license, on line 3")
+}
+
+test "a file has to be well-formed CSV in UTF-8, even in an unused column" with scenarios {
+  (row, problem) = each<(List<u8>, Str)>(
+    (concat(["A,1,30,a 5\" binder"]), "an unquoted cell contains a quote"),
+    (concat(["A,1,30,caf", [0xe9]]), "the data isn't valid UTF-8"),
+    (concat(["A,1,30"]), "a row has a different number of cells than the header"),
+  )
+
+  expect Files(concat(["firm,seats,timeout_minutes,note\n", row, "\n"]), one_lockout).run()
+    == error_result(1, "licenses.csv: {problem}, on line 2")
+}
+
+test "a row with nothing but a note isn't blank" with scenarios {
+  licenses = "firm,seats,timeout_minutes,note\nA,1,30,\n,,,call them in May\n"
+  expect Files(licenses, one_lockout).run()
+    == error_result(1, "licenses.csv: firm: can't be blank, on line 3")
+}
+
 test "a blank row counts when lines are numbered" with scenarios {
   expect Files(",,\n{licenses_header} \nA,none,30\n", one_lockout).run()
     == error_result(1, "licenses.csv: seats: must be a whole number, on line 4")
