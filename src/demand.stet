@@ -28,8 +28,8 @@ pub fn Visit.deadline(self, due: Moment) -> Instant {
   }
 }
 
-// One of a visit's asks or, after the last of them, its sign-out.
-pub data Step { at: Instant, visit: Size, index: Size }
+// The ask at this position in a visit or, after the last of them, its sign-out.
+pub data Step { at: Instant, visit: Size, position: Size }
 
 // Both lists are in the log's order.
 pub data Demand {
@@ -47,8 +47,8 @@ pub fn Demand.new(past: History) -> Demand {
   for id, reader in past.readers { visits.append(visits_by(id, reader)) }
   visits.sort_by(visit => visit.asks[0])
   for i, visit in visits {
-    for index, at in visit.asks { steps.push(Step { at, visit: i, index }) }
-    if visit.sign_out is some(at) { steps.push(Step { at, visit: i, index: visit.asks.size }) }
+    for position, at in visit.asks { steps.push(Step { at, visit: i, position }) }
+    if visit.sign_out is some(at) { steps.push(Step { at, visit: i, position: visit.asks.size }) }
   }
 
   steps.sort_by(step => step.at)

@@ -1,6 +1,7 @@
 // Plays a firm's demand again, under a license of your choice.
 part proofs/replay
 
+import ./agenda { Agenda, Cursor }
 import ./demand { Demand, Step, Visit }
 import ./events { Instant, Period }
 import ./firms { License }
@@ -21,17 +22,6 @@ pub fn Outcome.plus(self, later: Outcome) -> Outcome {
     cut_offs: @cut_offs + later.cut_offs,
     peak: max(@peak, later.peak),
   }
-}
-
-type Status = arriving | seated | locked_out
-
-// A visit's next step, which is one of its asks or, after the last of them, its sign-out.
-data Cursor {
-  at: Instant,
-  visit: Size,
-  step: Size = 0,
-  status: Status = :arriving,
-  head_start: Duration = 0s,  // how much sooner the reader got in than they did in the log
 }
 
 // How long things last in a replay, whatever the number of seats.
@@ -75,13 +65,7 @@ pub fn play(asked: Demand, timing: Timing, seats: Size) -> Outcome {
 
 // All that one stretch of a replay leaves to the next. It has nothing that can no longer matter, so
 // two replays that differed for a while have equal ones again soon after.
-pub type Handover {
-  deadlines: List<Instant?>,
-  last_refusals: List<Moment?>,
-  passed: Size = 0,
-  awaited: List<(Size, Status)>,
-  moved: List<Cursor> = [],  // sorted, since a heap's layout depends on its past
-}
+pub type Handover { deadlines: List<Instant?>, last_refusals: List<Moment?>, agenda: Agenda }
 
 pub Handover is Equal
 
@@ -90,7 +74,7 @@ pub fn Handover.new(readers: Size) -> Handover {
   Handover {
     deadlines: List.filled(readers, none),
     last_refusals: List.filled(readers, none),
-    awaited: List.filled(readers, next_visit),
+    agenda: Agenda(readers),
   }
 }
 
@@ -109,12 +93,7 @@ pub fn play_stretch(
   claim result.end.deadlines.size == start.deadlines.size
   claim if result.outcome.lockouts > 0 { result.outcome.peak == seats }
 
-  var agenda = Agenda {
-    passed: start.passed,
-    awaited: start.awaited,
-    moved: Heap.of(start.moved, is_sooner),
-  }
-
+  var agenda = start.agenda
   var replay = Replay {
     seating: Seating(seats, start.deadlines),
     timing,
@@ -128,6 +107,7 @@ pub fn play_stretch(
     if replay.step(visit, cursor) is some(next) { agenda.push(visit.reader, next) }
   }
 
+  agenda.settle()
   Stretch {
     outcome: Outcome { ..replay.outcome, peak: replay.seating.peak },
     end: Handover {
@@ -137,9 +117,7 @@ pub fn play_stretch(
         asked.steps[..agenda.passed],
         timing.retry_gap,
       ),
-      passed: agenda.passed,
-      awaited: agenda.awaited,
-      moved: agenda.moved.unordered().sorted_by(cursor => (cursor.at, cursor.head_start)),
+      agenda,
     },
   }
 }
@@ -155,55 +133,6 @@ fn still_recent(refusals: [Moment?], passed: [Step], retry_gap: Period) -> List<
   })
 }
 
-// The steps that are still to come. Most keep their place in the log, so only those that were moved
-// up have to be put in order.
-type Agenda {
-  passed: Size,  // how many of the log's steps are behind us
-  // the step that each reader will take at its logged time, since their visits never overlap
-  awaited: List<(Size, Status)>,
-  moved: Heap<Cursor>,
-}
-
-const next_visit: (Size, Status) = (0, :arriving)
-
-fn Agenda.push(edit self, reader: ReaderId, cursor: Cursor) {
-  if cursor.head_start == 0s {
-    @awaited[reader] = (cursor.step, cursor.status)
-  } else {
-    @moved.push(cursor, is_sooner)
-  }
-}
-
-fn Agenda.pop(edit self, asked: Demand) -> Cursor? {
-  while asked.steps.get(@passed) is some(next) {
-    reader = asked.visits[next.visit].reader
-    (step, status) = @awaited[reader]
-    cursor = Cursor { at: next.at, visit: next.visit, step, status }
-    if @moved.peek() is some(first) and is_sooner(first, cursor) { break }
-    @passed += 1
-    if step == next.index {
-      @awaited[reader] = next_visit
-      return cursor
-    }
-  }
-
-  @moved.pop(is_sooner)
-}
-
-// Lines only order the events that were logged at one time. So a step that was moved up comes after
-// those that were moved less, wherever its row is in the file.
-fn is_sooner(a: Cursor, b: Cursor) -> Bool {
-  if a.at.time != b.at.time { return a.at.time < b.at.time }
-  (a.head_start, a.at.line) < (b.head_start, b.at.line)
-}
-
-// The step's place among the timeouts, by the same rule.
-fn Cursor.now(self) -> Instant {
-  claim result.time == @at.time
-
-  if @head_start == 0s { @at } else { Instant.end_of(@at.time) }
-}
-
 spec fn is_full_without(seating: Seating, reader: ReaderId, now: Instant) -> Bool {
   seating.held == seating.seats and every holder, deadline in seating.deadlines {
     if deadline is some(due) { holder != reader and due > now }
@@ -215,7 +144,7 @@ fn Replay.step(edit self, visit: Visit, current: Cursor) -> Cursor? {
   // A reader is turned away only if others hold every seat, and none of those is due to time out.
   claim if @outcome.lockouts > old @outcome.lockouts
       or @outcome.gave_up > old @outcome.gave_up
-      or (result is some(next) and next.status == :locked_out) {
+      or (result is some(next) and next.progress.status == :locked_out) {
     is_full_without(@seating, visit.reader, current.now())
   }
 
@@ -228,26 +157,26 @@ fn Replay.step(edit self, visit: Visit, current: Cursor) -> Cursor? {
 
   // A reader who asks gets a seat unless the house is full, and one who signs out gives theirs up.
   claim (@seating.deadlines[visit.reader] is not none)
-    == (current.step != visit.asks.size
+    == (current.progress.position != visit.asks.size
       and not is_full_without(@seating, visit.reader, current.now()))
 
   var cursor = current
   @seating.time_out(cursor.now())
-  if cursor.step == visit.asks.size {
+  if cursor.progress.position == visit.asks.size {
     @seating.release(visit.reader)
     return none
   }
 
   @ask(visit, edit cursor)
-  if cursor.status == :seated and cursor.step < visit.try_count {
+  if cursor.progress.status == :seated and cursor.progress.position < visit.try_count {
     // There's no need to retry. The session that followed the wait, if any, starts now instead.
     sign_in = try visit.asks.get(visit.try_count)
     cursor.head_start = sign_in.time - cursor.at.time
-    cursor.step = visit.try_count
+    cursor.progress.position = visit.try_count
   }
 
-  cursor.step += 1
-  logged = try (visit.asks.get(cursor.step) else visit.sign_out)
+  cursor.progress.position += 1
+  logged = try (visit.asks.get(cursor.progress.position) else visit.sign_out)
   Cursor { ..cursor, at: Instant { ..logged, time: logged.time - cursor.head_start } }
 }
 
@@ -259,10 +188,10 @@ fn Replay.ask(edit self, visit: Visit, edit cursor: Cursor) {
   }
 
   answer = @seating.hold(visit.reader, visit.deadline(cursor.at.time + stay))
-  if cursor.status == :seated and answer != :still_seated { @outcome.cut_offs += 1 }
+  if cursor.progress.status == :seated and answer != :still_seated { @outcome.cut_offs += 1 }
 
   // A wait lasts through the rest of its visit, and into the next if that's a quick retry.
-  is_waiting = cursor.status == :locked_out
+  is_waiting = cursor.progress.status == :locked_out
     or (@last_refusals[visit.reader] is some(last) and cursor.at.time - last <= @timing.retry_gap)
 
   // A lockout counts as given up until its reader gets in.
@@ -273,11 +202,11 @@ fn Replay.ask(edit self, visit: Visit, edit cursor: Cursor) {
     }
 
     @last_refusals[visit.reader] = cursor.at.time
-    cursor.status = :locked_out
+    cursor.progress.status = :locked_out
   } else {
     if is_waiting { @outcome.gave_up -= 1 }
     @last_refusals[visit.reader] = none
-    cursor.status = :seated
+    cursor.progress.status = :seated
   }
 }
 
