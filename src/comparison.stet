@@ -1,9 +1,10 @@
 // Compares adding seats with shortening the timeout.
-import ./demand { Demand }
+import ./demand { Demand, Timing }
 import ./events { Period }
 import ./firms { License, Seats }
 import ./history { History }
-import ./replay { Outcome, Timing }
+import ./outcome { Outcome }
+import ./replay
 import ./wording { columns, duration, number, section }
 
 // The defaults scale with the firm: a tenth more seats, rounded up, and half the timeout.

@@ -1,23 +1,24 @@
 // Replays a firm's demand with one seat fewer each time. It keeps each stretch of the last replay,
 // and only plays again those that needed the seat, and any that then start differently.
-import ./demand { Demand }
-import ./replay { Handover, Outcome, Stretch, Timing }
+import ./demand { Demand, Timing }
+import ./outcome { Outcome }
+import ./replay { State, Stretch }
 
 pub type Countdown {
   pub readonly asked: read Demand,
   pub readonly timing: Timing,
   pub readonly seats: Size,
-  opening: Handover,
+  opening: State,
   stretches: List<Stretch>,
 }
-  claim @opening == Handover(@asked.readers) and @stretches.size == @asked.count_stretches()
+  claim @opening == State(@asked.readers) and @stretches.size == @asked.count_stretches()
 
   // No stretch is out of date.
   claim every index, stretch in @stretches {
     stands(stretch, @asked, @timing, @seats, index, start_of(index, @opening, @stretches))
   }
 
-fn start_of(index: Size, opening: Handover, stretches: [Stretch]) -> read Handover {
+fn start_of(index: Size, opening: State, stretches: [Stretch]) -> read State {
   if index == 0 { opening } else { stretches[index - 1].end }
 }
 
@@ -28,7 +29,7 @@ spec fn stands(
   timing: Timing,
   most: Size,
   index: Size,
-  start: Handover,
+  start: State,
 ) -> Bool {
   stretch.outcome.peak <= most and every seats: Size {
     if stretch.outcome.peak <= seats <= most
@@ -39,13 +40,7 @@ spec fn stands(
 }
 
 // This is `play_stretch`, with the proof that seats above its peak can be taken away.
-fn play_standing(
-  asked: Demand,
-  timing: Timing,
-  most: Size,
-  index: Size,
-  start: Handover,
-) -> Stretch {
+fn play_standing(asked: Demand, timing: Timing, most: Size, index: Size, start: State) -> Stretch {
   claim stands(result, asked, timing, most, index, start)
 
   stretch = replay.play_stretch(asked, timing, most, index, start)
@@ -64,7 +59,7 @@ fn play_standing(
 pub fn Countdown.new(asked: Demand, timing: Timing, seats: Size) -> Countdown {
   claim identical(result.asked, asked) and result.timing == timing and result.seats == seats
 
-  opening = Handover(asked.readers)
+  opening = State(asked.readers)
   var stretches = List<Stretch>()
   for index in 0..asked.count_stretches() {
     invariant stretches.size == index
@@ -107,7 +102,7 @@ pub fn Countdown.outcome(self) -> Outcome {
   for index, stretch in @stretches {
     invariant if replay.play.given(@asked, @timing, @seats).reaches(index) {
       total == replay.play.given(@asked, @timing, @seats).after(index).total
-        and replay.play.given(@asked, @timing, @seats).after(index).handover
+        and replay.play.given(@asked, @timing, @seats).after(index).state
           == start_of(index, @opening, @stretches)
     }
 

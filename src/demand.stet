@@ -95,11 +95,18 @@ fn length_under(session: Session, timeout: Period) -> Duration {
 }
 
 // The median length of the firm's sessions, if the abandoned ones had ended at this timeout.
-pub fn typical_stay(past: History, timeout: Period) -> Duration? {
+fn typical_stay(past: History, timeout: Period) -> Duration? {
   var lengths = past.readers.flat_map(reader => {
     reader.sessions.map(session => length_under(session, timeout))
   })
 
   lengths.sort()
   lengths.get(lengths.size / 2)
+}
+
+// How long things last in a replay, whatever the number of seats.
+pub data Timing { timeout: Period, typical_stay: Duration?, retry_gap: Period }
+
+pub fn Timing.new(past: History, timeout: Period) -> Timing {
+  Timing { timeout, typical_stay: typical_stay(past, timeout), retry_gap: past.retry_gap }
 }

@@ -1,11 +1,12 @@
 // Finds the license to offer a firm at its renewal.
 import parallel
 import ./countdown { Countdown }
-import ./demand { Demand }
+import ./demand { Demand, Timing }
 import ./events { Period }
 import ./firms { License }
 import ./history { History }
-import ./replay { Outcome, Timing }
+import ./outcome { Outcome }
+import ./replay
 import ./terms { Offer, Terms }
 
 // A timeout, with the fewest seats that meet the target under it.

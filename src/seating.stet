@@ -36,8 +36,8 @@ pub type Seating {
 pub type Answer = still_seated | newly_seated | refused
 
 // There's an entry for each reader, and those who have a deadline start with a seat.
-pub fn Seating.new(seats: Size, deadlines: [Instant?]) -> Seating {
-  claim result.seats == seats and result.deadlines == deadlines and result.peak == result.held
+pub fn Seating.new(seats: Size, take deadlines: List<Instant?>) -> Seating {
+  claim result.seats == seats and result.deadlines == old deadlines and result.peak == result.held
 
   var reminders = Heap<Reminder>()
   for reader, deadline in deadlines {
