@@ -18,7 +18,7 @@ test "the table has each replay's counts, and its verdict is true" (
     License { seats: license.seats, timeout: minutes * 1m },
   ]
 
-  outcomes = licenses.map(tried => replay.run(past, tried))
+  outcomes = licenses.map(tried => replay.from_scratch(past, tried))
   for i, outcome in outcomes {
     counts = "{outcome.lockouts} {outcome.gave_up} {outcome.cut_offs} {outcome.peak}"
     expect lines[3 + i].ends_with(" {licenses[i].seats} {duration(licenses[i].timeout)} {counts}")
@@ -42,7 +42,7 @@ test "a baseline that differs from the log is pointed out, and a warning says wh
   license: SmallLicense,
 ) {
   past = history_of(rows_of(entries), license)
-  (logged, licensed) = (past.count_lockouts(), replay.run(past, past.license).lockouts)
+  (logged, licensed) = (past.count_lockouts(), replay.from_scratch(past, past.license).lockouts)
   note = plain_lines(compare(past, none, none)).first_where(line => line.starts_with("The log"))
   expect (note is none) == (logged == licensed)
   if note is some(line) {

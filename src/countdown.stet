@@ -2,7 +2,8 @@
 // and only plays again those that needed the seat, and any that then start differently.
 import ./demand { Demand, Timing }
 import ./outcome { Outcome }
-import ./replay { State, Stretch }
+import ./replay
+import ./stretch { State, Stretch, play_stretch, spare_seats_change_nothing }
 
 pub type Countdown {
   pub readonly asked: read Demand,
@@ -33,7 +34,7 @@ spec fn stands(
 ) -> Bool {
   stretch.outcome.peak <= most and every seats: Size {
     if stretch.outcome.peak <= seats <= most
-        and replay.play_stretch(asked, timing, seats, index, start) returns played {
+        and play_stretch(asked, timing, seats, index, start) returns played {
       played == stretch
     }
   }
@@ -43,14 +44,14 @@ spec fn stands(
 fn play_standing(asked: Demand, timing: Timing, most: Size, index: Size, start: State) -> Stretch {
   claim stands(result, asked, timing, most, index, start)
 
-  stretch = replay.play_stretch(asked, timing, most, index, start)
+  stretch = play_stretch(asked, timing, most, index, start)
   prove every seats: Size {
     if stretch.outcome.peak <= seats < most
-        and replay.play_stretch(asked, timing, seats, index, start) returns _ {
-      replay.play_stretch(asked, timing, seats, index, start) == stretch
+        and play_stretch(asked, timing, seats, index, start) returns _ {
+      play_stretch(asked, timing, seats, index, start) == stretch
     }
   } by {
-    replay.spare_seats_change_nothing(asked, timing, most, seats, index, start)
+    spare_seats_change_nothing(asked, timing, most, seats, index, start)
   }
 
   stretch

@@ -41,7 +41,7 @@ pub fn plan(past: History, wanted: Terms) -> Renewal? {
   // Each candidate meets the target, and so does any larger number of seats. One fewer doesn't.
   claim if result is some(planned) {
     every candidate in planned.candidates, seats: Size {
-      if replay.run(past, License { ..candidate.license, seats }) returns outcome {
+      if replay.from_scratch(past, License { ..candidate.license, seats }) returns outcome {
         agrees_with(candidate, seats, outcome, planned.lockouts_allowed)
       }
     }

@@ -28,7 +28,7 @@ test "a license so small that it merges lockouts isn't recommended" {
     (20, :ann, :sign_out),
   ])
 
-  expect [1, 2, 3].map(seats => replay.run(past, License { seats, timeout: 30m }).lockouts)
+  expect [1, 2, 3].map(seats => replay.from_scratch(past, License { seats, timeout: 30m }).lockouts)
     == [2, 3, 0]
 
   (target, seats) = each((2, 3), (3, 1))
@@ -68,7 +68,7 @@ fn modeled(past: History, wanted: SmallTerms) -> (List<Candidate>, Candidate) {
     if minutes != own and not wanted.offer.any(offered => offered == minutes) { continue }
     all = sizes.map(seats => {
       license = License { seats, timeout: minutes * 1m }
-      Candidate { license, outcome: replay.run(past, license) }
+      Candidate { license, outcome: replay.from_scratch(past, license) }
     })
 
     too_few = all.last_where(candidate => candidate.outcome.lockouts > wanted.lockouts)

@@ -1,26 +1,10 @@
 // Plays a firm's demand again, under a license of your choice.
-part proofs/replay
-
-import ./agenda { Agenda, Cursor }
-import ./demand { Demand, Timing, Visit }
-import ./events { Instant, Period }
+import ./demand { Demand, Timing }
 import ./firms { License }
 import ./history { History }
-import ./house { House }
 import ./outcome { Outcome }
-import ./seating { Seating }
+import ./stretch { State, Stretch, play_stretch }
 
-pub fn run(past: History, license: License) -> Outcome {
-  // Replayed occupancy never exceeds the seat count.
-  claim result.peak <= license.seats
-
-  // A license that never fills up locks nobody out.
-  claim if result.lockouts > 0 { result.peak == license.seats }
-
-  play(Demand(past), Timing(past, license.timeout), license.seats)
-}
-
-// The part of `run` that depends on the number of seats.
 pub fn play(asked: Demand, timing: Timing, seats: Size) -> Outcome {
   claim result.peak <= seats and result.peak <= asked.readers
   claim if result.lockouts > 0 { result.peak == seats }
@@ -35,83 +19,14 @@ pub fn play(asked: Demand, timing: Timing, seats: Size) -> Outcome {
   total
 }
 
-// Where a replay has got to, whatever its number of seats. Each stretch leaves this to the next.
-pub type State {
-  agenda: Agenda,
-  deadlines: List<Instant?>,     // for each reader who holds a seat
-  last_refusals: List<Moment?>,  // for each who hasn't got in since
-}
+// What "the replay of a license" means in the renewal's claims and in the tests. The command never
+// calls this, since it works out a firm's demand just once for all of its replays.
+pub fn from_scratch(past: History, license: License) -> Outcome {
+  // Replayed occupancy never exceeds the seat count.
+  claim result.peak <= license.seats
 
-pub State is Equal
+  // A license that never fills up locks nobody out.
+  claim if result.lockouts > 0 { result.peak == license.seats }
 
-// What the first stretch starts with.
-pub fn State.new(readers: Size) -> State {
-  State {
-    agenda: Agenda(readers),
-    deadlines: List.filled(readers, none),
-    last_refusals: List.filled(readers, none),
-  }
-}
-
-// Drops all that can no longer matter, such as a refusal that's too old for any later ask to be a
-// retry. So two replays that differed for a while have equal states again soon after.
-fn State.settle(edit self, asked: Demand, retry_gap: Period) {
-  @agenda.settle()
-  latest = asked.steps[..@agenda.passed].last() else return
-  for edit refusal in @last_refusals {
-    if refusal is some(time) and latest.at.time - time > retry_gap { refusal = none }
-  }
-}
-
-// Its `gave_up` is below zero if it lets in more waiting readers than it turns away.
-pub data Stretch { outcome: Outcome, end: State }
-
-// Plays on from `start` until the log's steps in this stretch are behind us.
-pub fn play_stretch(
-  asked: Demand,
-  timing: Timing,
-  seats: Size,
-  index: Size,
-  start: State,
-) -> Stretch {
-  claim result.outcome.peak <= seats and result.outcome.peak <= start.deadlines.size
-  claim result.end.deadlines.size == start.deadlines.size
-  claim if result.outcome.lockouts > 0 { result.outcome.peak == seats }
-
-  // The house has the deadlines until the stretch is over.
-  var state = start
-  var house = House { seating: Seating(seats, replace(edit state.deadlines, [])), timing }
-  while state.agenda.passed < (index + 1) * asked.stretch_size
-      and state.agenda.pop(asked) is some(cursor) {
-    invariant if house.outcome.lockouts > 0 { house.seating.peak == seats }
-
-    visit = asked.visits[cursor.visit]
-    next = house.step(visit, cursor, edit state.last_refusals[visit.reader]) else continue
-    state.agenda.push(visit.reader, next)
-  }
-
-  state.deadlines = house.seating.deadlines
-  state.settle(asked, timing.retry_gap)
-  Stretch { outcome: Outcome { ..house.outcome, peak: house.seating.peak }, end: state }
-}
-
-// A stretch that never fills a license is the same under any other that has room for its peak.
-pub proof fn spare_seats_change_nothing(
-  asked: Demand,
-  timing: Timing,
-  ample: Size,
-  seats: Size,
-  index: Size,
-  start: State,
-) {
-  require play_stretch(asked, timing, ample, index, start) returns _,
-    play_stretch(asked, timing, seats, index, start) returns _
-  require play_stretch(asked, timing, ample, index, start).outcome.peak <= min(seats, ample - 1)
-  claim play_stretch(asked, timing, seats, index, start)
-    == play_stretch(asked, timing, ample, index, start)
-
-  ample_passes = play_stretch.given(asked, timing, ample, index, start).passes()
-  passes = min(ample_passes, play_stretch.given(asked, timing, seats, index, start).passes())
-  peak_never_falls(asked, timing, ample, index, start, passes, ample_passes)
-  stay_alike(asked, timing, ample, seats, index, start, passes)
+  play(Demand(past), Timing(past, license.timeout), license.seats)
 }

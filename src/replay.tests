@@ -1,3 +1,4 @@
+import ./events { Instant, Period }
 import ./helpers { Person, Row, firm_of }
 import ./history { Reader, Thresholds }
 import ./messy { Entry, FewSteps, SmallLicense, history_of, retry_gap, rows_of }
@@ -8,7 +9,7 @@ const thresholds = Thresholds { retry_gap: 10m, idle_after: 5m }
 // Replays a log that was made with one seat and a timeout of 30 minutes.
 fn replayed(rows: [Row], seats: Size, timeout: Period) -> Outcome {
   firm = firm_of(rows, License { seats: 1, timeout: 30m })
-  run(History(firm, thresholds), License { seats, timeout })
+  from_scratch(History(firm, thresholds), License { seats, timeout })
 }
 
 test "either remedy frees a reader from an abandoned seat" {
@@ -95,14 +96,16 @@ test "with nothing changed, a replay gives what happened" (
   logs_timeouts: Bool,
 ) {
   (firm, truth) = serve(moves, seats, logs_timeouts)
-  expect run(History(firm, thresholds), firm.license)
+  expect from_scratch(History(firm, thresholds), firm.license)
     == Outcome { lockouts: truth.lockouts, gave_up: truth.gave_up, peak: truth.peak }
 }
 
 test "with a seat for everyone, nobody is locked out" (moves: List<Move>, seats: FewSeats) {
   (firm, _) = serve(moves, seats, true)
-  expect run(History(firm, thresholds), License { seats: Person.all.size, timeout: 3m }).lockouts
-    == 0
+  expect from_scratch(History(firm, thresholds), License {
+    seats: Person.all.size,
+    timeout: 3m,
+  }).lockouts == 0
 }
 
 // A slow model of README.md's rules, which keeps every wish that's still to come in one list.
@@ -208,7 +211,7 @@ fn modeled(past: History, license: License, gap: Duration) -> Outcome {
 }
 
 // A small log would otherwise be played in one stretch.
-fn run_in_stretches(past: History, license: License, stretch_size: FewSteps) -> Outcome {
+fn in_stretches(past: History, license: License, stretch_size: FewSteps) -> Outcome {
   play(Demand { ..Demand(past), stretch_size }, Timing(past, license.timeout), license.seats)
 }
 
@@ -225,8 +228,8 @@ test "under any license, a replay agrees with the slow model" (
   past = History(serve(moves, seats, logs_timeouts).0, thresholds)
   license = License { seats: new_seats, timeout: minutes * 1m }
   expected = modeled(past, license, thresholds.retry_gap)
-  expect run(past, license) == expected
-  expect run_in_stretches(past, license, stretch_size) == expected
+  expect from_scratch(past, license) == expected
+  expect in_stretches(past, license, stretch_size) == expected
 }
 
 test "however messy the log, a replay agrees with the slow model" (
@@ -238,8 +241,8 @@ test "however messy the log, a replay agrees with the slow model" (
   past = history_of(rows_of(entries), licensed)
   for license in [licensed.license(), proposed.license()] {
     expected = modeled(past, license, retry_gap)
-    expect run(past, license) == expected
-    expect run_in_stretches(past, license, stretch_size) == expected
+    expect from_scratch(past, license) == expected
+    expect in_stretches(past, license, stretch_size) == expected
   }
 }
 
@@ -307,8 +310,8 @@ test "the order of rows with different times makes no difference" (
   proposed: SmallLicense,
 ) {
   rows = rows_of(entries)
-  expect run(history_of(newest_first(rows), licensed), proposed.license())
-    == run(history_of(rows, licensed), proposed.license())
+  expect from_scratch(history_of(newest_first(rows), licensed), proposed.license())
+    == from_scratch(history_of(rows, licensed), proposed.license())
 }
 
 // Gaps in the log don't count against it here.
@@ -338,7 +341,9 @@ test "every short log that kept to the license replays as it happened" {
   first = Entry { pause: 0, person: :ann, kind: :sign_in }
   license = SmallLicense { seats: 1, minutes: 1 }
   past = history_of(rows_of([first, any_entry(), any_entry(), any_entry()]), license)
-  if kept_to_license(past) { expect run(past, past.license) == what_happened(past) }
+  if kept_to_license(past) {
+    expect from_scratch(past, past.license) == what_happened(past)
+  }
 }
 
 test "a messy log replays as it happened, once it keeps to the license" (
@@ -351,5 +356,5 @@ test "a messy log replays as it happened, once it keeps to the license" (
   }
 
   past = history_of(kept, license)
-  expect run(past, past.license) == what_happened(past)
+  expect from_scratch(past, past.license) == what_happened(past)
 }

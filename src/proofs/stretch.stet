@@ -1,5 +1,26 @@
 // Why spare seats change nothing: two replays stay in step until one of them runs out of seats.
-part of replay
+part of stretch
+
+// A stretch that never fills a license is the same under any other that has room for its peak.
+pub proof fn spare_seats_change_nothing(
+  asked: Demand,
+  timing: Timing,
+  ample: Size,
+  seats: Size,
+  index: Size,
+  start: State,
+) {
+  require play_stretch(asked, timing, ample, index, start) returns _,
+    play_stretch(asked, timing, seats, index, start) returns _
+  require play_stretch(asked, timing, ample, index, start).outcome.peak <= min(seats, ample - 1)
+  claim play_stretch(asked, timing, seats, index, start)
+    == play_stretch(asked, timing, ample, index, start)
+
+  ample_passes = play_stretch.given(asked, timing, ample, index, start).passes()
+  passes = min(ample_passes, play_stretch.given(asked, timing, seats, index, start).passes())
+  peak_never_falls(asked, timing, ample, index, start, passes, ample_passes)
+  stay_alike(asked, timing, ample, seats, index, start, passes)
+}
 
 proof fn peak_never_falls(
   asked: Demand,
