@@ -105,7 +105,7 @@ Proved, for every log, however little it keeps to the license:
 - **Occupancy.** The seats held at any instant are the firm's sessions that have begun and not ended.
 - **Refusals.** Each refusal is counted once. It's "while a seat was free" exactly when fewer seats were held than the firm has. Otherwise it's of "a reader who had a seat" if they held one, and part of exactly one lockout if they didn't.
 - **The log's lockouts.** Quick retries make exactly one lockout, however many there are. A pause longer than the retry gap, or getting in, separates two. The number of lockouts in which the reader gave up is exact. Which ones those were is only tested.
-- **Replays.** Occupancy never exceeds the seat count. A reader who asks gets a seat unless others hold every one. A seat is freed when its reader signs out or its deadline comes, and never to make room for someone else. When each reader asks or signs out, and each seat's deadline, are only tested. A long log is replayed in stretches, and it's only tested that each takes up where the last left off.
+- **Replays.** Occupancy never exceeds the seat count, even at the start of a stretch. A reader who asks gets a seat unless others hold every one. A seat is freed when its reader signs out or its deadline comes, and never to make room for someone else. When each reader asks or signs out, and each seat's deadline, are only tested. A long log is replayed in stretches, and it's only tested that each takes up where the last left off.
 - **Renewals.** The timeouts tried are exactly the firm's own and the shorter ones on offer. Each one's seats keep the replay's lockouts within the target, and so does any larger number. One seat fewer, if that leaves any, doesn't. Each row's figures are those of a fresh replay of its license, though the search reuses stretches. The recommended timeout qualifies, none that qualifies needs fewer seats, and a tie goes to the longest. A percentage is rounded down. The replay's counts and the number of visits, on which all of this rests, are only tested.
 - **By month.** Every month from a firm's earliest event to its latest has exactly one row, oldest first, and no other month has one. A row counts exactly its month's refusals while a seat was free, the lockouts that began in it, and those of them that are marked as given up. Its peak is at least the seats held at any of its refusals. Which month a time falls in is only tested, and so are a month's sessions and its exact peak.
 
@@ -121,4 +121,4 @@ Only tested:
 - **The By month section,** and that it changes nothing else in the report, by examples and on generated logs. Where nothing runs over a month's end, each row has to match the report of that month's part. Where something does, the figures have to match a slow count, and the lockouts and free-seat refusals have to add up to the firm's.
 - **Reading the files and the options,** by examples, padded cells and damaged files. Generated blank rows and unused columns have to change nothing, and generated mistakes in a header have to name its line. Two firms' generated logs go through the whole command, which has to print their servers' counts.
 
-Checked at run time: that each event's time is before the year 10000, which the proofs rely on. The command refuses a later one as a mistake in the file. And that a stretch of a replay starts with no more seats held than there are.
+Checked at run time: that each event's time is before the year 10000, which the proofs rely on. The command refuses a later one as a mistake in the file.

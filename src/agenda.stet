@@ -45,6 +45,8 @@ pub type Agenda {
 // A heap has no `==`, since its layout depends on its past. See `settle`.
 pub Agenda is Equal {
   fn equals(self, other: Agenda) -> Bool {
+    claim result == identical(self, other)
+
     @passed == other.passed
       and @awaited == other.awaited
       and @moved.unordered() == other.moved.unordered()

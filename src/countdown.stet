@@ -2,8 +2,8 @@
 // and only plays again those that needed the seat, and any that then start differently.
 import ./demand { Demand, Timing }
 import ./outcome { Outcome }
-import ./replay
-import ./stretch { State, Stretch, play_stretch, spare_seats_change_nothing }
+import ./replay { is_replay, is_total }
+import ./stretch { State, Stretch, play_stretch, spare_seats_change_nothing, start_of }
 
 pub type Countdown {
   pub readonly asked: read Demand,
@@ -13,15 +13,12 @@ pub type Countdown {
   stretches: List<Stretch>,
 }
   claim @opening == State(@asked.readers) and @stretches.size == @asked.count_stretches()
+  claim @opening.held() == 0
 
   // No stretch is out of date.
   claim every index, stretch in @stretches {
     stands(stretch, @asked, @timing, @seats, index, start_of(index, @opening, @stretches))
   }
-
-fn start_of(index: Size, opening: State, stretches: [Stretch]) -> read State {
-  if index == 0 { opening } else { stretches[index - 1].end }
-}
 
 // Playing it again would give the same, with these seats or with as few as its peak.
 spec fn stands(
@@ -32,7 +29,7 @@ spec fn stands(
   index: Size,
   start: State,
 ) -> Bool {
-  stretch.outcome.peak <= most and every seats: Size {
+  max(start.held(), stretch.end.held()) <= stretch.outcome.peak <= most and every seats: Size {
     if stretch.outcome.peak <= seats <= most
         and play_stretch(asked, timing, seats, index, start) returns played {
       played == stretch
@@ -42,6 +39,7 @@ spec fn stands(
 
 // This is `play_stretch`, with the proof that seats above its peak can be taken away.
 fn play_standing(asked: Demand, timing: Timing, most: Size, index: Size, start: State) -> Stretch {
+  proved require start.held() <= most
   claim stands(result, asked, timing, most, index, start)
 
   stretch = play_stretch(asked, timing, most, index, start)
@@ -99,13 +97,10 @@ pub fn Countdown.outcome(self) -> Outcome {
   // Keeping the stretches changes no figure.
   claim if replay.play(@asked, @timing, @seats) returns played { result == played }
 
+  prove is_replay(@stretches, @opening, @asked, @timing, @seats)
   var total = Outcome {}
   for index, stretch in @stretches {
-    invariant if replay.play.given(@asked, @timing, @seats).reaches(index) {
-      total == replay.play.given(@asked, @timing, @seats).after(index).total
-        and replay.play.given(@asked, @timing, @seats).after(index).state
-          == start_of(index, @opening, @stretches)
-    }
+    invariant is_total(total, @stretches[..index])
 
     total = total.plus(stretch.outcome)
   }

@@ -9,6 +9,10 @@ data Reminder { at: Instant, reader: ReaderId }
 
 fn is_sooner(a: Reminder, b: Reminder) -> Bool { a.at < b.at }
 
+pub spec fn count_held(deadlines: [Instant?]) -> Int {
+  deadlines.count(deadline => deadline is not none)
+}
+
 pub type Seating {
   pub readonly seats: Size,
   pub readonly held: Size,
@@ -19,7 +23,7 @@ pub type Seating {
   next_looks: List<Instant?>,
 }
   // Replayed occupancy never exceeds the seat count.
-  claim @held == @deadlines.count(deadline => deadline is not none)
+  claim @held == count_held(@deadlines)
   claim @held <= @peak <= @seats and @peak <= @deadlines.size
 
   // Every seat is looked at by its deadline.
@@ -37,6 +41,7 @@ pub type Answer = still_seated | newly_seated | refused
 
 // There's an entry for each reader, and those who have a deadline start with a seat.
 pub fn Seating.new(seats: Size, take deadlines: List<Instant?>) -> Seating {
+  proved require count_held(deadlines) <= seats
   claim result.seats == seats and result.deadlines == old deadlines and result.peak == result.held
 
   var reminders = Heap<Reminder>()
@@ -45,7 +50,6 @@ pub fn Seating.new(seats: Size, take deadlines: List<Instant?>) -> Seating {
   }
 
   held = reminders.size
-  if held > seats { panic("nobody hands over more seats than there are") }
   Seating { seats, held, peak: held, deadlines, reminders, next_looks: deadlines }
 }
 

@@ -6,7 +6,7 @@ import ./demand { Demand, Timing, Visit }
 import ./events { Instant, Period }
 import ./house { House }
 import ./outcome { Outcome }
-import ./seating { Seating }
+import ./seating { Seating, count_held }
 
 // Where a replay has got to, whatever its number of seats. Each stretch leaves this to the next.
 pub type State {
@@ -17,8 +17,12 @@ pub type State {
 
 pub State is Equal
 
+pub spec fn State.held(self) -> Int { count_held(@deadlines) }
+
 // What the first stretch starts with.
 pub fn State.new(readers: Size) -> State {
+  claim result.held() == 0
+
   State {
     agenda: Agenda(readers),
     deadlines: List.filled(readers, none),
@@ -39,6 +43,10 @@ fn State.settle(edit self, asked: Demand, retry_gap: Period) {
 // Its `gave_up` is below zero if it lets in more waiting readers than it turns away.
 pub data Stretch { outcome: Outcome, end: State }
 
+pub fn start_of(index: Size, opening: State, stretches: [Stretch]) -> read State {
+  if index == 0 { opening } else { stretches[index - 1].end }
+}
+
 // Plays on from `start` until the log's steps in this stretch are behind us.
 pub fn play_stretch(
   asked: Demand,
@@ -47,6 +55,11 @@ pub fn play_stretch(
   index: Size,
   start: State,
 ) -> Stretch {
+  proved require start.held() <= seats
+
+  // So the next stretch never starts with more seats held than there are.
+  claim start.held() <= result.outcome.peak and result.end.held() <= result.outcome.peak
+
   claim result.outcome.peak <= seats and result.outcome.peak <= start.deadlines.size
   claim result.end.deadlines.size == start.deadlines.size
   claim if result.outcome.lockouts > 0 { result.outcome.peak == seats }

@@ -10,6 +10,7 @@ pub proof fn spare_seats_change_nothing(
   index: Size,
   start: State,
 ) {
+  require start.held() <= min(seats, ample)
   require play_stretch(asked, timing, ample, index, start) returns _,
     play_stretch(asked, timing, seats, index, start) returns _
   require play_stretch(asked, timing, ample, index, start).outcome.peak <= min(seats, ample - 1)
