@@ -1,10 +1,10 @@
 // Writes out a firm's renewal, as a section of its report or as a row of CSV.
 import csv
 import ./comparison
+import ./doubts
 import ./firms { License }
 import ./history { History }
 import ./renewal { Candidate, Renewal }
-import ./report
 import ./terms { Terms }
 import ./wording { duration, number, section }
 
@@ -19,15 +19,12 @@ pub fn describe(past: History, wanted: Terms) -> Text {
     comparison.row(label(planned, candidate, best), candidate.license, candidate.outcome)
   })
 
-  conclusion = advice(best.license, past.license) + (warning(past, planned) else "")
+  conclusion = advice(best.license, past.license) + warning(past, planned)
   section("Renewal", limits + comparison.tabulate(rows) + conclusion)
 }
 
-// The log can't say why a reader was refused while a seat was free, so no replay counts them. But
-// the firm may have had fewer seats then, and these refusals alone could miss the target.
-fn warning(past: History, planned: Renewal) -> Text? {
-  left_out = past.count_refusals(:seat_free)
-  if left_out <= planned.lockouts_allowed { return none }
+fn warning(past: History, planned: Renewal) -> Text {
+  left_out = doubts.refusals_left_out(past, planned) else return ""
   refusals = left_out.with_noun("refusal", "refusals")
   "Check the log: this leaves out {refusals} while a seat was free."
 }
@@ -55,13 +52,11 @@ pub fn csv_row(name: Str, past: History, wanted: Terms) -> Text {
   ]
 
   planned = renewal.plan(past, wanted)
-  needs_check = not report.warnings(past).is_empty()
-    or (planned is some(found) and warning(past, found) is not none)
   var row = csv.Writer.for_programs(',', line_ending: :lf)
   row.write_cell(name)
   for figure in logged { row.write_cell("{figure}") }
   for cell in new_cells(planned) { row.write_cell(cell) }
-  row.write_cell(if needs_check { "yes" } else { "no" })
+  row.write_cell(if doubts.needs_check(past, planned) { "yes" } else { "no" })
   row.take_text()
 }
 

@@ -1,5 +1,6 @@
 // The summary of what happened at one firm.
 import printf
+import ./doubts
 import ./history { History }
 import ./wording { columns, duration, micros, number, section, share }
 
@@ -51,35 +52,12 @@ fn refusals(past: History) -> Text {
   columns(rows, text_columns: 2)
 }
 
-// Signs that the log is incomplete, or that the license isn't the one that the server enforced.
-pub fn warnings(past: History) -> List<Text> {
-  var found = List<Text>()
-  if past.missing_sign_ins > 0 {
-    found.push("Sessions that begin with a page request: {number(past.missing_sign_ins)}")
-  }
-
-  if past.stray_ends > 0 {
-    found.push("Sign-outs and timeouts with no session to end: {number(past.stray_ends)}")
-  }
-
-  errors = timeout_errors(past)
-  if errors.max() is some(worst) {
-    found.push("Timeouts logged early or late: {number(errors.size)}, by up to {duration(worst)}")
-  }
-
-  held = past.occupancy.held
-  if held.peak() > past.license.seats {
-    length = duration(held.time_with_at_least(past.license.seats + 1))
-    found.push("More readers were signed in than there are seats, for {length}")
-  }
-
-  found
-}
-
-// How far each logged timeout was from the license's, where they differ.
-fn timeout_errors(past: History) -> List<Duration> {
-  past.readers
-    .flat_map(reader => reader.sessions.filter(session => session.ending == :timed_out))
-    .map(session => (session.end.time - session.last_request().time - past.license.timeout).abs())
-    .filter(error => error > 0s)
+fn warnings(past: History) -> List<Text> {
+  doubts.about_log(past).map(doubt => match doubt {
+    :missing_sign_ins(count) => "Sessions that begin with a page request: {number(count)}"
+    :stray_ends(count) => "Sign-outs and timeouts with no session to end: {number(count)}"
+    :mistimed_timeouts(count, worst) =>
+      "Timeouts logged early or late: {number(count)}, by up to {duration(worst)}"
+    :overfull(length) => "More readers were signed in than there are seats, for {duration(length)}"
+  })
 }
