@@ -3,16 +3,16 @@ import cli
 import io
 import system
 import time { YearMonth }
-import ./comparison
-import ./details
 import ./events { Period }
 import ./firms { Firm, Seats }
 import ./history { History, Thresholds }
 import ./input
-import ./monthly
 import ./months
-import ./recommendation
-import ./report
+import ./output/detail_sections
+import ./output/month_section
+import ./output/renewal_section
+import ./output/replay_section
+import ./output/summary
 import ./terms { Limit, Offer, Terms }
 
 // Rebuilds each firm's use of its license, and compares more seats with a shorter idle timeout.
@@ -58,14 +58,14 @@ fn describe(name: Str, take firm: Firm, options: Options) -> Text {
   covered: List<YearMonth> = if options.by_month { months.covered(firm) } else { [] }
   past = History(firm, Thresholds { retry_gap: options.retry_gap, idle_after: options.idle_after })
   asked = options.renewal_terms()
-  if options.csv and asked is some(wanted) { return recommendation.csv_row(name, past, wanted) }
+  if options.csv and asked is some(wanted) { return renewal_section.csv_row(name, past, wanted) }
 
-  var text = report.summary(name, past)
-  text += comparison.compare(past, options.add_seats, options.timeout)
-  if asked is some(wanted) { text += recommendation.describe(past, wanted) }
-  if options.by_month { text += monthly.describe(past, covered) }
-  if options.details { text += details.cases(past, options.idle_after) }
-  if options.timeline { text += details.timeline(past) }
+  var text = summary.describe(name, past)
+  text += replay_section.describe(past, options.add_seats, options.timeout)
+  if asked is some(wanted) { text += renewal_section.describe(past, wanted) }
+  if options.by_month { text += month_section.describe(past, covered) }
+  if options.details { text += detail_sections.cases(past, options.idle_after) }
+  if options.timeline { text += detail_sections.timeline(past) }
   text
 }
 
@@ -84,7 +84,7 @@ fn run(options: Options) -> u8 {
   }
 
   io.with_stdout(add => {
-    if options.csv { add(recommendation.csv_header) }
+    if options.csv { add(renewal_section.csv_header) }
     for i, name in licensed.keys().sorted() {
       firm = licensed.swap_remove(name) else panic("the name is one of the keys")
       if i > 0 and not options.csv { add("\n") }

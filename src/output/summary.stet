@@ -1,10 +1,10 @@
-// The summary of what happened at one firm.
+// Writes the top of a firm's report: its heading, Occupancy, Refusals and "Check the log".
 import printf
-import ./doubts
-import ./history { History }
+import ../doubts
+import ../history { History }
 import ./wording { columns, duration, micros, number, section, share }
 
-pub fn summary(name: Str, past: History) -> Text {
+pub fn describe(name: Str, past: History) -> Text {
   seats = past.license.seats.with_noun("seat", "seats")
   readers = past.readers.size.with_noun("reader", "readers")
   timeout = duration(past.license.timeout)

@@ -1,8 +1,9 @@
 // What's said below the table has to be true of the log as well as of the replays.
-import ./helpers { plain_lines }
-import ./messy { Entry, FewMinutes, SmallLicense, history_of, rows_of }
-import ./publisher { FewSeats }
-import ./report
+import ../helpers { plain_lines }
+import ../messy { Entry, FewMinutes, SmallLicense, history_of, rows_of }
+import ../publisher { FewSeats }
+import ./summary
+import ./wording { duration }
 
 test "the table has each replay's counts, and its verdict is true" (
   entries: List<Entry>,
@@ -11,7 +12,7 @@ test "the table has each replay's counts, and its verdict is true" (
   minutes: FewMinutes,
 ) {
   past = history_of(rows_of(entries), license)
-  lines = plain_lines(compare(past, added, minutes * 1m))
+  lines = plain_lines(describe(past, added, minutes * 1m))
   licenses = [
     license.license(),
     License { seats: license.seats + added, timeout: license.minutes * 1m },
@@ -43,11 +44,11 @@ test "a baseline that differs from the log is pointed out, and a warning says wh
 ) {
   past = history_of(rows_of(entries), license)
   (logged, licensed) = (past.count_lockouts(), replay.from_scratch(past, past.license).lockouts)
-  note = plain_lines(compare(past, none, none)).first_where(line => line.starts_with("The log"))
+  note = plain_lines(describe(past, none, none)).first_where(line => line.starts_with("The log"))
   expect (note is none) == (logged == licensed)
   if note is some(line) {
     expect line.words().filter_map(word => word.trim_chars(".").to_int()) == [logged, licensed]
-    expect plain_lines(report.summary("Acme", past)).any(warning => {
+    expect plain_lines(summary.describe("Acme", past)).any(warning => {
       warning.starts_with("Timeouts logged") or warning.starts_with("More readers")
     })
   }

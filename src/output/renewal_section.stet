@@ -1,11 +1,11 @@
 // Writes out a firm's renewal, as a section of its report or as a row of CSV.
 import csv
-import ./comparison
-import ./doubts
-import ./firms { License }
-import ./history { History }
-import ./renewal { Candidate, Renewal }
-import ./terms { Terms }
+import ../doubts
+import ../firms { License }
+import ../history { History }
+import ../renewal { Candidate, Renewal }
+import ../terms { Terms }
+import ./outcome_table { row, tabulate }
 import ./wording { duration, number, section }
 
 pub fn describe(past: History, wanted: Terms) -> Text {
@@ -16,11 +16,11 @@ pub fn describe(past: History, wanted: Terms) -> Text {
     + "Cut-offs allowed: {number(planned.cut_offs_allowed)}.\n"
   best = planned.recommended()
   rows = planned.candidates.map(candidate => {
-    comparison.row(label(planned, candidate, best), candidate.license, candidate.outcome)
+    row(label(planned, candidate, best), candidate.license, candidate.outcome)
   })
 
   conclusion = advice(best.license, past.license) + warning(past, planned)
-  section("Renewal", limits + comparison.tabulate(rows) + conclusion)
+  section("Renewal", limits + tabulate(rows) + conclusion)
 }
 
 fn warning(past: History, planned: Renewal) -> Text {
@@ -52,12 +52,12 @@ pub fn csv_row(name: Str, past: History, wanted: Terms) -> Text {
   ]
 
   planned = renewal.plan(past, wanted)
-  var row = csv.Writer.for_programs(',', line_ending: :lf)
-  row.write_cell(name)
-  for figure in logged { row.write_cell("{figure}") }
-  for cell in new_cells(planned) { row.write_cell(cell) }
-  row.write_cell(if doubts.needs_check(past, planned) { "yes" } else { "no" })
-  row.take_text()
+  var line = csv.Writer.for_programs(',', line_ending: :lf)
+  line.write_cell(name)
+  for figure in logged { line.write_cell("{figure}") }
+  for cell in new_cells(planned) { line.write_cell(cell) }
+  line.write_cell(if doubts.needs_check(past, planned) { "yes" } else { "no" })
+  line.take_text()
 }
 
 fn new_cells(planned: Renewal?) -> List<Text> {

@@ -1,6 +1,6 @@
 // The lists of cases, worked out slowly from the sessions and lockouts of a messy log.
-import ./helpers { minute, plain_lines }
-import ./messy { Entry, SmallLicense, held_at, history_of, idle_after, rows_of, seats_at }
+import ../helpers { minute, plain_lines }
+import ../messy { Entry, SmallLicense, held_at, history_of, idle_after, rows_of, seats_at }
 
 // The rows of the section with this heading. One that's left out has no rows.
 fn rows_under(heading: Str, text: Str) -> List<Text> {

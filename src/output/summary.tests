@@ -1,7 +1,7 @@
 // The summary's figures, worked out slowly from the sessions and lockouts of a messy log.
-import ./events { Instant }
-import ./helpers { minute, plain_lines }
-import ./messy { Entry, SmallLicense, held_at, history_of, rows_of, seats_at }
+import ../events { Instant }
+import ../helpers { minute, plain_lines }
+import ../messy { Entry, SmallLicense, held_at, history_of, rows_of, seats_at }
 
 // One instant for each minute in which a seat may be held.
 fn minutes_of(entries: [Entry], license: SmallLicense) -> List<Instant> {

@@ -1,14 +1,14 @@
-// Compares adding seats with shortening the timeout.
-import ./demand { Demand, Timing }
-import ./events { Period }
-import ./firms { License, Seats }
-import ./history { History }
-import ./outcome { Outcome }
-import ./replay
-import ./wording { columns, duration, number, section }
+// Writes the Replay section, which compares adding seats with shortening the timeout.
+import ../demand { Demand, Timing }
+import ../events { Period }
+import ../firms { License, Seats }
+import ../history { History }
+import ../replay
+import ./outcome_table { row, tabulate }
+import ./wording { number, section }
 
 // The defaults scale with the firm: a tenth more seats, rounded up, and half the timeout.
-pub fn compare(past: History, add_seats: Seats?, timeout: Period?) -> Text {
+pub fn describe(past: History, add_seats: Seats?, timeout: Period?) -> Text {
   current = past.license
   bigger = License { ..current, seats: current.seats + (add_seats else current.seats.ceil_div(10)) }
   retimed = License { ..current, timeout: timeout else (current.timeout / 2) }
@@ -27,24 +27,6 @@ pub fn compare(past: History, add_seats: Seats?, timeout: Period?) -> Text {
   conclusion = baseline_note(logged, unchanged.lockouts)
     + verdict(logged, unchanged.lockouts, with_seats.lockouts, with_timeout.lockouts)
   section("Replay", tabulate(rows) + conclusion)
-}
-
-// Lines up what `row` returns, below the headings.
-pub fn tabulate(rows: [List<Text>]) -> Text {
-  headings: List<Text> = ["", "Seats", "Timeout", "Lockouts", "Gave up", "Cut off", "Peak"]
-  columns([headings] + rows, text_columns: 1)
-}
-
-pub fn row(label: Str, license: License, outcome: Outcome) -> List<Text> {
-  [
-    label,
-    number(license.seats),
-    duration(license.timeout),
-    number(outcome.lockouts),
-    number(outcome.gave_up),
-    number(outcome.cut_offs),
-    number(outcome.peak),
-  ]
 }
 
 // One --timeout applies to every firm, so it may not be shorter than this one's.

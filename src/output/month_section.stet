@@ -1,7 +1,7 @@
-// Writes out a firm's figures month by month, as a section of its report.
+// Writes the By month section.
 import time { YearMonth }
-import ./history { History }
-import ./months { Figures }
+import ../history { History }
+import ../months { Figures }
 import ./wording { columns, number, section }
 
 const headings: List<Text> = [

@@ -1,8 +1,8 @@
-// The cases behind the summary's totals, each list in the order of time.
-import ./events { Instant, Period }
-import ./history { History, Reader }
-import ./lockouts { Cause, Lockout }
-import ./occupancy { Snapshot, abandoned_span }
+// Writes the sections that --details and --timeline add, each in the order of time.
+import ../events { Instant, Period }
+import ../history { History, Reader }
+import ../lockouts { Cause, Lockout }
+import ../occupancy { Snapshot, abandoned_span }
 import ./wording { columns, duration, moment, number, section }
 
 data Row { at: Instant, cells: List<Text> }
