@@ -10,6 +10,7 @@ import ./input
 import ./months
 import ./output/detail_sections
 import ./output/month_section
+import ./output/renewal_csv
 import ./output/renewal_section
 import ./output/replay_section
 import ./output/summary
@@ -54,19 +55,37 @@ fn Options.renewal_terms(self) -> Terms? {
   Terms { ..usual, cut_offs: @cut_offs else usual.cut_offs, offer: @offer else usual.offer }
 }
 
-fn describe(name: Str, take firm: Firm, options: Options) -> Text {
-  covered: List<YearMonth> = if options.by_month { months.covered(firm) } else { [] }
-  past = History(firm, Thresholds { retry_gap: options.retry_gap, idle_after: options.idle_after })
-  asked = options.renewal_terms()
-  if options.csv and asked is some(wanted) { return renewal_section.csv_row(name, past, wanted) }
+fn Options.thresholds(self) -> Thresholds {
+  Thresholds { retry_gap: @retry_gap, idle_after: @idle_after }
+}
 
+fn firm_report(name: Str, take firm: Firm, options: Options) -> Text {
+  covered: List<YearMonth> = if options.by_month { months.covered(firm) } else { [] }
+  past = History(firm, options.thresholds())
   var text = summary.describe(name, past)
   text += replay_section.describe(past, options.add_seats, options.timeout)
-  if asked is some(wanted) { text += renewal_section.describe(past, wanted) }
+  if options.renewal_terms() is some(wanted) { text += renewal_section.describe(past, wanted) }
   if options.by_month { text += month_section.describe(past, covered) }
   if options.details { text += detail_sections.cases(past, options.idle_after) }
   if options.timeline { text += detail_sections.timeline(past) }
   text
+}
+
+// Prints the firms in the order of their names, and frees each one's log as it goes.
+fn print_firms(
+  take licensed: Map<Text, Firm>,
+  heading: Str,
+  separator: Str,
+  describe: fn(Str, take Firm) -> Text,
+) {
+  io.with_stdout(add => {
+    add(heading)
+    for i, name in licensed.keys().sorted() {
+      firm = licensed.swap_remove(name) else panic("the name is one of the keys")
+      if i > 0 { add(separator) }
+      add(describe(name, firm))
+    }
+  })
 }
 
 fn report_invalid(file: Str, problem: input.Invalid) -> u8 {
@@ -83,14 +102,15 @@ fn run(options: Options) -> u8 {
     return report_invalid(log?.text() else "standard input", e)
   }
 
-  io.with_stdout(add => {
-    if options.csv { add(renewal_section.csv_header) }
-    for i, name in licensed.keys().sorted() {
-      firm = licensed.swap_remove(name) else panic("the name is one of the keys")
-      if i > 0 and not options.csv { add("\n") }
-      add(describe(name, firm, options))
-    }
-  })
+  if options.csv and options.renewal_terms() is some(wanted) {
+    print_firms(licensed, heading: renewal_csv.header, separator: "", (name, take firm) => {
+      renewal_csv.row(name, History(firm, options.thresholds()), wanted)
+    })
+  } else {
+    print_firms(licensed, heading: "", separator: "\n", (name, take firm) => {
+      firm_report(name, firm, options)
+    })
+  }
 
   0
 }
