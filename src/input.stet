@@ -21,20 +21,46 @@ const padding = ascii_set(" \t")
 
 fn invalid(line: Int, problem: Str) -> Invalid { Invalid { message: "{problem}, on line {line}" } }
 
-// A quote may run over several lines. A mistake in the header is put on the first of them.
-fn check_syntax(rows: csv.LineReader, outcome: csv.LineResult, is_header: Bool) {
-  if outcome is :invalid(kind) {
-    fail invalid(if is_header { rows.line } else { rows.error_line() }, "{kind.message()}")
+// Gives the reader a line. A blank row comes to `:need_input`, as an empty line does.
+fn add_skipping_blanks(edit rows: csv.LineReader, line: [u8]) -> csv.LineResult {
+  // A spreadsheet saves a blank line as empty cells, which some programs quote. The reader would
+  // take those for the header, or count them against it, so it only gets a line to number.
+  if not rows.is_mid_row() and line.split(',').all(cell => cell.trim() is "" | `""`) {
+    return rows.add_line("")
   }
+
+  // Only the reader can tell that there's nothing but spaces or line breaks inside quotes.
+  outcome = rows.add_line(line)
+  if outcome is :row and rows.row.all(cell => cell.trim().is_empty()) { return :need_input }
+  outcome
 }
 
-// A spreadsheet saves a blank line as a row of empty cells, which some programs quote.
-fn is_blank_row(line: [u8]) -> Bool { line.split(',').all(cell => cell.trim() is "" | `""`) }
+fn check_syntax(outcome: csv.LineResult, line: Int) {
+  if outcome is :invalid(kind) { fail invalid(line, "{kind.message()}") }
+}
 
-fn check_header<T: csv.Csv>(names: [Text], line: Int) {
-  for column in csv.column_names<T>() {
+fn missing_column(column: Str, line: Int) -> Invalid {
+  invalid(line, "there's no column called {column}")
+}
+
+// Reads as far as the first row that isn't blank, and returns false if there's none. A quote may
+// run over several lines, and a mistake in the header is put on the first of them.
+fn find_header(edit source: io.Reader, edit rows: csv.LineReader) -> Bool {
+  while source.read_line() is some(line) {
+    outcome = add_skipping_blanks(edit rows, line)
+    check_syntax(outcome, rows.line)
+    if not rows.names.is_empty() { return true }
+  }
+
+  ending = rows.end()
+  check_syntax(ending, rows.line)
+  false
+}
+
+fn check_header(names: [Text], needed: [Text], line: Int) {
+  for column in needed {
     count = names.count(name => name.trim_chars(padding) == column)
-    if count == 0 { fail invalid(line, "there's no column called {column}") }
+    if count == 0 { fail missing_column(column, line) }
     if count > 1 { fail invalid(line, "two columns have the same name") }
   }
 }
@@ -47,29 +73,22 @@ fn each_row<T: csv.Csv + Owned>(take source: io.Reader, handle: fn(T, Size) fail
     max_row_bytes: Size.largest(),
   })
 
+  needed = csv.column_names<T>()
+  if not find_header(edit source, edit rows) { fail missing_column(needed[0], line: 1) }
+  check_header(rows.names, needed, rows.line)
+
   source.each_line(line => {
-    is_header = rows.names.is_empty()
-
-    // The reader skips an empty line, but still counts it.
-    outcome = rows.add_line(if is_blank_row(line) and not rows.is_mid_row() { "" } else { line })
-    check_syntax(rows, outcome, is_header)
-    if is_header and not rows.names.is_empty() { check_header<T>(rows.names, rows.line) }
-
-    // A row can also be blank if its cells have quotes around spaces or line breaks.
-    if outcome is :row and not rows.row.all(cell => cell.trim().is_empty()) {
-      row = rows.decode<T>(csv.RecordOptions { trim_cells: true }) catch e {
-        fail Invalid { message: "{e}" }
-      }
-
-      handle(row, rows.line)
-    }
+    outcome = add_skipping_blanks(edit rows, line)
+    check_syntax(outcome, rows.error_line())
+    if outcome is :row { handle(decode<T>(rows), rows.line) }
   })
 
   ending = rows.end()
-  check_syntax(rows, ending, is_header: rows.names.is_empty())
+  check_syntax(ending, rows.error_line())
+}
 
-  // A file with no header lacks every column.
-  if rows.names.is_empty() { check_header<T>([], line: 1) }
+fn decode<T: csv.Csv + Owned>(rows: csv.LineReader) -> T {
+  rows.decode<T>(csv.RecordOptions { trim_cells: true }) catch e { fail Invalid { message: "{e}" } }
 }
 
 // Returns the firms by name, with no readers yet.

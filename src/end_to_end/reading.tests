@@ -77,6 +77,10 @@ test "a blank row is skipped, wherever it is and however many cells it has" with
   expect_one_lockout(Files(",,\n{one_license} \n", log))
 }
 
+test "a row is blank if its quotes hold nothing but spaces and line breaks" with scenarios {
+  expect_one_lockout(Files(one_license + "\" \",,\"\n\"\n", one_lockout))
+}
+
 table Padding | text: Str {
   bare        | ""
   space       | " "
