@@ -2,7 +2,7 @@
 import ./coverage { Coverage }
 import ./events { Event, Instant, Period }
 import ./firms { Firm, License }
-import ./lockouts { Cause, Lockout, Refusal, first_tries, gives_up_after, is_classed }
+import ./lockouts { Cause, Lockout, Refusal, first_tries, gives_up_after, is_classed, never_got_in }
 import ./occupancy { Occupancy }
 import ./sessions { Session, follow_in_turn, lapses_on_time }
 
@@ -63,7 +63,7 @@ spec fn is_judged(reader: Reader, held: Coverage, seats: Int, retry_gap: Duratio
       == reader.refusals.filter(refusal => refusal.cause == :full)
     and reader.lockouts.map(lockout => lockout.tries[0])
       == first_tries(reader.refusals, reader.sessions, reader.refusals.size, retry_gap)
-    and reader.lockouts.count(lockout => lockout.session is none)
+    and reader.lockouts.count(lockout => never_got_in(lockout))
       == range_list(0, reader.refusals.size)
         .count(i => gives_up_after(reader.refusals, reader.sessions, i, retry_gap))
 }
@@ -175,11 +175,13 @@ pub fn History.count_refusals(self, cause: Cause) -> Int {
   @readers.sum(reader => reader.refusals.count(refusal => refusal.cause == cause))
 }
 
+pub fn History.lockouts(self) -> List<Lockout> { @readers.flat_map(reader => reader.lockouts) }
+
 pub fn History.count_lockouts(self) -> Int { @readers.sum(reader => reader.lockouts.size) }
 
 // The sessions, and the lockouts that no session ended.
 pub fn History.count_visits(self) -> Size {
   @readers.sum(reader => {
-    reader.sessions.size + reader.lockouts.count(lockout => lockout.session is none)
+    reader.sessions.size + reader.lockouts.count(lockout => lockout.gave_up())
   })
 }

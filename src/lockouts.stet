@@ -24,6 +24,11 @@ pub data Lockout {
 
 pub fn Lockout.start(self) -> Instant { @tries[0].at }
 
+pub fn Lockout.gave_up(self) -> Bool { @session is none }
+
+// The claims say this in place of `gave_up`, so that a slip in one isn't also in the other.
+pub spec fn never_got_in(lockout: Lockout) -> Bool { lockout.session is none }
+
 pub spec fn sessions_begun(sessions: [Session], at: Instant) -> Int {
   sessions.count(session => session.requests[0] < at)
 }
@@ -174,7 +179,7 @@ pub fn join(refusals: [Refusal], sessions: [Session], retry_gap: Period) -> List
   }
 
   // A reader is said to have given up exactly when they didn't get in soon after their last try.
-  claim result.count(lockout => lockout.session is none)
+  claim result.count(lockout => never_got_in(lockout))
     == range_list(0, refusals.size).count(i => gives_up_after(refusals, sessions, i, retry_gap))
 
   // Any other wait is ended by the reader's next session.

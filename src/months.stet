@@ -4,6 +4,7 @@ import ./coverage { Coverage }
 import ./events { Instant }
 import ./firms { Firm }
 import ./history { History }
+import ./lockouts { Lockout, never_got_in }
 import ./sessions { Session }
 
 pub data Figures {
@@ -82,6 +83,10 @@ fn first_requests(session: Session) -> List<Instant> {
   session.requests.chunks_by(request => month_of(request)).map(run => run[0])
 }
 
+spec fn all_lockouts(past: History) -> [Lockout] {
+  past.readers.flat_map(reader => reader.lockouts)
+}
+
 // `past` is the whole log's history. Rebuilding each month's part would split a run of retries at
 // the month's end, and free the seats that were still held.
 pub fn divide(past: History, months: [YearMonth]) -> List<Figures> {
@@ -89,15 +94,12 @@ pub fn divide(past: History, months: [YearMonth]) -> List<Figures> {
 
   // A lockout counts only where it began, however far its retries run into the next month.
   claim every row in result {
-    row.lockouts == past.readers
-      .flat_map(reader => reader.lockouts)
-      .count(lockout => month_of(lockout.tries[0].at) == row.month)
+    row.lockouts == all_lockouts(past).count(lockout => month_of(lockout.tries[0].at) == row.month)
   }
 
   claim every row in result {
-    row.gave_up == past.readers
-      .flat_map(reader => reader.lockouts)
-      .count(lockout => lockout.session is none and month_of(lockout.tries[0].at) == row.month)
+    row.gave_up == all_lockouts(past)
+      .count(lockout => never_got_in(lockout) and month_of(lockout.tries[0].at) == row.month)
   }
 
   // A month's end never changes why a reader was refused.
@@ -114,13 +116,12 @@ pub fn divide(past: History, months: [YearMonth]) -> List<Figures> {
 
   arrivals =
     past.readers.flat_map(reader => reader.sessions.flat_map(session => first_requests(session)))
-  all = past.readers.flat_map(reader => reader.lockouts)
+  all = past.lockouts()
   refusals = past.readers.flat_map(reader => reader.refusals)
 
   sessions = count_by_month(arrivals)
   lockouts = count_by_month(all.map(lockout => lockout.start()))
-  gave_up =
-    count_by_month(all.filter(lockout => lockout.session is none).map(lockout => lockout.start()))
+  gave_up = count_by_month(all.filter(lockout => lockout.gave_up()).map(lockout => lockout.start()))
   seat_free = count_by_month(
     refusals.filter(refusal => refusal.cause == :seat_free).map(refusal => refusal.at)
   )

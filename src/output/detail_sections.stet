@@ -49,7 +49,7 @@ fn ending(lockout: Lockout, reader: Reader) -> Text {
 }
 
 fn abandoned_list(past: History, idle_after: Period) -> Text {
-  starts = past.readers.flat_map(reader => reader.lockouts.map(lockout => lockout.start())).sorted()
+  starts = past.lockouts().map(lockout => lockout.start()).sorted()
   rows = past.readers.flat_map(reader => reader.sessions.filter_map(session => {
     idle = try abandoned_span(session, idle_after)
     begun = starts.partition_point(start => start < idle.end)

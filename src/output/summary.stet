@@ -37,12 +37,12 @@ fn seat_use(past: History) -> Text {
 }
 
 fn refusals(past: History) -> Text {
-  all = past.readers.flat_map(reader => reader.lockouts)
+  all = past.lockouts()
   tries = past.count_refusals(:full).with_noun("refusal", "refusals")
   beside_abandoned = all.count(lockout => past.occupancy.abandoned.count_at(lockout.start()) > 0)
   rows: List<List<Text>> = [
     ["Lockouts", "{number(past.count_lockouts())} (from {tries})"],
-    ["  where the reader gave up", number(all.count(lockout => lockout.session is none))],
+    ["  where the reader gave up", number(all.count(lockout => lockout.gave_up()))],
     ["  begun while a seat was abandoned", number(beside_abandoned)],
     ["Readers locked out", number(past.readers.count(reader => not reader.lockouts.is_empty()))],
     ["Refusals while a seat was free", number(past.count_refusals(:seat_free))],
