@@ -12,6 +12,11 @@ spec fn is_ascending(instants: [Instant]) -> Bool {
   every i in 0..instants.size, j in i..instants.size { instants[i] <= instants[j] }
 }
 
+// What `count_at` has to return, by looking at every span.
+pub spec fn Coverage.spans_over(self, at: Instant) -> Int {
+  @spans.count(span => span.start <= at < span.end)
+}
+
 pub fn Coverage.new(take spans: List<Span>) -> Coverage {
   claim result.spans == old spans
 
@@ -29,7 +34,7 @@ fn count_through(instants: [Instant], at: Instant) -> Int {
 }
 
 pub fn Coverage.count_at(self, at: Instant) -> Int {
-  claim result == @spans.count(span => span.start <= at < span.end)
+  claim result == @spans_over(at)
 
   count_through(@starts, at) - count_through(@ends, at)
 }

@@ -4,7 +4,7 @@ import ./events { Event, Instant, Period }
 import ./firms { Firm, License }
 import ./lockouts { Cause, Lockout, Refusal, first_tries, gives_up_after, is_classed, never_got_in }
 import ./occupancy { Occupancy }
-import ./sessions { Session, follow_in_turn, lapses_on_time }
+import ./sessions { Session, count_open, follow_in_turn, lapses_on_time }
 
 pub data Thresholds { retry_gap: Period, idle_after: Period }
 
@@ -25,9 +25,7 @@ pub data History {
 }
 
 spec fn seats_held(readers: [Reader], at: Instant) -> Int {
-  readers
-    .flat_map(reader => reader.sessions)
-    .count(session => session.requests[0] <= at < session.end)
+  count_open(readers.flat_map(reader => reader.sessions), at)
 }
 
 spec fn logged_refusals(log: [Event]) -> Int { log.count(event => event.kind == :refusal) }
@@ -54,8 +52,7 @@ spec fn is_rebuilt(own: [Session], timeout: Duration) -> Bool {
 spec fn is_judged(reader: Reader, held: Coverage, seats: Int, retry_gap: Duration) -> Bool {
   opaque
   are_classed = every refusal in reader.refusals {
-    taken = held.spans.count(span => span.start <= refusal.at < span.end)
-    is_classed(refusal, reader.sessions, seats - taken)
+    is_classed(refusal, reader.sessions, seats - held.spans_over(refusal.at))
   }
 
   are_classed
@@ -90,8 +87,7 @@ pub fn History.new(take firm: Firm, thresholds: Thresholds) -> History {
   // Sessions lapse at this firm's own timeout, and all of them count toward its occupancy.
   claim every reader in result.readers { is_rebuilt(reader.sessions, result.license.timeout) }
   claim every at: Instant {
-    result.occupancy.held.spans.count(span => span.start <= at < span.end)
-      == seats_held(result.readers, at)
+    result.occupancy.held.spans_over(at) == seats_held(result.readers, at)
   }
 
   // No refusal in the log is lost or counted twice, whatever the order of its rows.
@@ -167,7 +163,7 @@ pub fn History.new(take firm: Firm, thresholds: Thresholds) -> History {
 proof fn tries_found_no_seat(reader: Reader, held: Coverage, seats: Int, retry_gap: Duration) {
   require is_judged(reader, held, seats, retry_gap)
   claim every lockout in reader.lockouts, refusal in lockout.tries {
-    held.spans.count(span => span.start <= refusal.at < span.end) >= seats
+    held.spans_over(refusal.at) >= seats
   }
 }
 

@@ -53,7 +53,7 @@ pub spec fn is_classed(refusal: Refusal, sessions: [Session], free_seats: Int) -
 fn classify(at: Instant, sessions: [Session], held: Coverage, seats: Int) -> Refusal {
   proved require follow_in_turn(sessions)
   claim result.at == at
-  claim is_classed(result, sessions, seats - held.spans.count(span => span.start <= at < span.end))
+  claim is_classed(result, sessions, seats - held.spans_over(at))
 
   next_session = sessions.partition_point(session => session.start() < at)
   cause: Cause = if held.count_at(at) < seats {
@@ -76,8 +76,7 @@ pub fn refusals(events: [Event], sessions: [Session], held: Coverage, seats: Int
     == events.filter(event => event.kind == :refusal).map(event => event.at)
 
   claim every refusal in result {
-    taken = held.spans.count(span => span.start <= refusal.at < span.end)
-    is_classed(refusal, sessions, seats - taken)
+    is_classed(refusal, sessions, seats - held.spans_over(refusal.at))
   }
 
   events

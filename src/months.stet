@@ -70,7 +70,13 @@ fn peak_by_month(instants: [Instant], held: Coverage) -> Map<YearMonth, Int> {
   var peaks = Map<YearMonth, Int>()
 
   // On a large log, looking up the seats in order saves more time than the sort takes.
-  for at in instants.sorted() {
+  in_order = instants.sorted()
+  for i, at in in_order {
+    // The prover can find this by itself, but takes a minute to.
+    invariant every k in 0..i {
+      (peaks.get(month_of(in_order[k])) else 0) >= held.spans_over(in_order[k])
+    }
+
     edit peak = peaks.get_or_insert(month_of(at), 0)
     peak = max(peak, held.count_at(at))
   }

@@ -1,7 +1,7 @@
 // How many of a firm's seats were held, and how many of those were being used.
 import ./coverage { Coverage, Span }
 import ./events { Instant, Period }
-import ./sessions { Session }
+import ./sessions { Session, count_open }
 
 // Active and abandoned seats are among the held ones.
 pub data Occupancy { held: Coverage, active: Coverage, abandoned: Coverage }
@@ -13,10 +13,7 @@ pub data Snapshot { active: Int, paused: Int, abandoned: Int }
 // A seat is active for `idle_after` from each request.
 pub fn Occupancy.new(sessions: [Session], idle_after: Period) -> Occupancy {
   // At any instant, one seat is held for each session that has begun and not ended.
-  claim every at: Instant {
-    result.held.spans.count(span => span.start <= at < span.end)
-      == sessions.count(session => session.requests[0] <= at < session.end)
-  }
+  claim every at: Instant { result.held.spans_over(at) == count_open(sessions, at) }
 
   Occupancy {
     held: Coverage(sessions.map(session => held_span(session))),

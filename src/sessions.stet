@@ -51,6 +51,11 @@ pub spec fn follow_in_turn(sessions: [Session]) -> Bool {
     }
 }
 
+// How many of the sessions have begun and not ended.
+pub spec fn count_open(sessions: [Session], at: Instant) -> Int {
+  sessions.count(session => session.requests[0] <= at < session.end)
+}
+
 // The request that comes just before `events[i]`, if there's nothing but refusals between them.
 spec fn request_before(events: [Event], i: Int) -> Instant? {
   if not (0 < i <= events.size) { return none }
