@@ -158,11 +158,8 @@ pub fn join(refusals: [Refusal], sessions: [Session], retry_gap: Period) -> List
   claim result.flat_map(lockout => lockout.tries)
     == refusals.filter(refusal => refusal.cause == :full)
 
-  // Retrying never inflates the need: each run of quick retries makes one lockout at most.
-  claim result.size
-    <= range_list(0, refusals.size).count(i => stops_after(refusals, sessions, i, retry_gap))
-
-  // A lockout begins at each of those refusals that isn't a retry, and nowhere else.
+  // Retrying never inflates the need: a lockout begins at each of those refusals that isn't a
+  // retry, and nowhere else.
   claim result.map(lockout => lockout.tries[0])
     == first_tries(refusals, sessions, refusals.size, retry_gap)
 
@@ -192,6 +189,8 @@ pub fn join(refusals: [Refusal], sessions: [Session], retry_gap: Period) -> List
   for i, refusal in refusals {
     invariant lockouts.flat_map(lockout => lockout.tries) + tries
       == refusals[..i].filter(earlier => earlier.cause == :full)
+
+    // The proof that ten quick retries are one lockout needs this bound.
     invariant lockouts.size
       <= range_list(0, i).count(k => stops_after(refusals, sessions, k, retry_gap))
     invariant (tries.size > 0) == is_waiting(refusals, sessions, i, retry_gap)

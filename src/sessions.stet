@@ -93,16 +93,7 @@ pub fn rebuild(events: [Event], timeout: Period) -> Rebuilt {
   // A session that the log doesn't end lasts for one timeout after its last request.
   claim every session in result.sessions { lapses_on_time(session, timeout) }
 
-  // Any other session ends at a sign-out or a timeout that's in the log.
-  claim every session in result.sessions {
-    match session.ending {
-      :signed_out => events.has(Event { at: session.end, kind: :sign_out })
-      :timed_out => events.has(Event { at: session.end, kind: :timeout })
-      :lapsed => true
-    }
-  }
-
-  // That's the one after its own last request, and not another session's.
+  // Any other session ends at the sign-out or the timeout that's logged after its own last request.
   claim every session in result.sessions {
     session.ending == :lapsed
       or any i in 0..events.size { is_ended_by(session, events, i, timeout) }
