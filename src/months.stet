@@ -72,15 +72,16 @@ fn peak_by_month(instants: [Instant], held: Coverage) -> Map<YearMonth, Int> {
   // On a large log, looking up the seats in order saves more time than the sort takes.
   in_order = instants.sorted()
   for i, at in in_order {
-    // The prover can find this by itself, but takes a minute to.
     invariant every k in 0..i {
-      (peaks.get(month_of(in_order[k])) else 0) >= held.spans_over(in_order[k])
+      (peaks.get(month_of(in_order[k])) else 0) >= held.count_at(in_order[k])
     }
 
     edit peak = peaks.get_or_insert(month_of(at), 0)
     peak = max(peak, held.count_at(at))
   }
 
+  // Without this step, the proof takes a minute.
+  prove every at in instants { in_order.has(at) }
   peaks
 }
 
