@@ -1,8 +1,8 @@
 import ./events { Period }
 import ./helpers { Person }
-import ./history { History, Thresholds }
+import ./history { History }
 import ./messy { Entry, FewMinutes, FewSteps, SmallLicense, history_of, rows_of }
-import ./publisher { FewSeats, Move, Pause, serve }
+import ./publisher { FewSeats, Move, TrialMinutes, serve, thresholds }
 
 // The stretches are short, so that even a small log has many.
 fn expect_as_replayed(past: History, timeout: Period, stretch_size: FewSteps) {
@@ -20,12 +20,12 @@ test "on a server's log, each number of seats has the figures of a fresh replay"
   moves: List<Move>,
   seats: FewSeats,
   logs_timeouts: Bool,
-  minutes: Pause,
+  minutes: TrialMinutes,
   stretch_size: FewSteps,
 ) {
   firm = serve(moves, seats, logs_timeouts).0
-  past = History(firm, Thresholds { retry_gap: 10m, idle_after: 5m })
-  expect_as_replayed(past, (2 * minutes + 1) * 1m, stretch_size)
+  past = History(firm, thresholds)
+  expect_as_replayed(past, minutes * 1m, stretch_size)
 }
 
 test "however messy the log, each number of seats has the figures of a fresh replay" (

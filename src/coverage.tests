@@ -1,8 +1,9 @@
 import ./helpers { instant }
 
 type Minute = Int where 0 <= it <= 12
+type Length = Int where 0 <= it <= 12
 
-test "the totals agree with a count at each minute" (pairs: List<(Minute, Minute)>) {
+test "the totals agree with a count at each minute" (pairs: List<(Minute, Length)>) {
   coverage = Coverage(pairs.map(((start, length)) => {
     Span { start: instant(start), end: instant(start + length) }
   }))

@@ -1,4 +1,4 @@
-import ./publisher { FewSeats, Move, Truth, active_minutes, retry_minutes, serve }
+import ./publisher { FewSeats, Move, Truth, serve, thresholds }
 
 const micros_per_minute = 60_000_000
 
@@ -8,8 +8,7 @@ test "the history is what the server saw" (
   logs_timeouts: Bool,
 ) {
   (firm, truth) = serve(moves, seats, logs_timeouts)
-  past =
-    History(firm, Thresholds { retry_gap: retry_minutes * 1m, idle_after: active_minutes * 1m })
+  past = History(firm, thresholds)
   expect truth == Truth {
     sessions: past.readers.sum(reader => reader.sessions.size),
     peak: past.occupancy.held.peak(),

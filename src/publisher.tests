@@ -4,18 +4,25 @@
 import ./events { Event, Kind }
 import ./firms { Firm, License }
 import ./helpers { Person, instant }
+import ./history { Thresholds }
 
 pub type Action = browse | leave | hit_glitch
 pub type Pause = Int where 0 <= it <= 12
 pub type FewSeats = Int where 1 <= it <= 3
+
+// A timeout to replay the server's log with, on either side of its own.
+pub type TrialMinutes = Int where 1 <= it <= 25
 
 // Someone acts, `pause` minutes after the last move. If the server logs its timeouts, a quick move
 // comes before those that other readers have in the same minute.
 pub data Move { pause: Pause, person: Person, action: Action, is_quick: Bool }
 
 pub const timeout_minutes = 20
-pub const retry_minutes = 10
-pub const active_minutes = 5
+const retry_minutes = 10
+const active_minutes = 5
+
+// The program has to be given these to agree with the server's counts. They're also its defaults.
+pub const thresholds = Thresholds { retry_gap: retry_minutes * 1m, idle_after: active_minutes * 1m }
 
 pub data Truth {
   sessions: Int = 0,

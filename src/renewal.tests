@@ -1,9 +1,6 @@
 import ./helpers { Person, Row, firm_of }
-import ./history { Thresholds }
 import ./messy { Entry, FewMinutes, SmallLicense, history_of, rows_of }
-import ./publisher { FewSeats, Move, serve }
-
-const thresholds = Thresholds { retry_gap: 10m, idle_after: 5m }
+import ./publisher { FewSeats, Move, serve, thresholds }
 
 fn with_two_seats(rows: [Row]) -> History {
   History(firm_of(rows, License { seats: 2, timeout: 30m }), thresholds)
@@ -59,7 +56,7 @@ test "refusals while a seat was free aren't visits" {
 type Few = Int where 0 <= it <= 4
 data SmallTerms { lockouts: Few, cut_offs: Few, offer: List<FewMinutes> }
 
-// A slow model of the ticket's words, which replays every license up to more seats than readers.
+// A slow model of README.md's rules, which replays every license up to more seats than readers.
 fn modeled(past: History, wanted: SmallTerms) -> (List<Candidate>, Candidate) {
   own = past.license.timeout.seconds() / 60
   sizes = List.filled_by(Person.all.size + 2, i => i + 1)

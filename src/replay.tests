@@ -1,10 +1,8 @@
 import ./events { Instant, Period }
 import ./helpers { Person, Row, firm_of }
-import ./history { Reader, Thresholds }
+import ./history { Reader }
 import ./messy { Entry, FewSteps, SmallLicense, history_of, retry_gap, rows_of }
-import ./publisher { FewSeats, Move, serve }
-
-const thresholds = Thresholds { retry_gap: 10m, idle_after: 5m }
+import ./publisher { FewSeats, Move, TrialMinutes, serve, thresholds }
 
 // Replays a log that was made with one seat and a timeout of 30 minutes.
 fn replayed(rows: [Row], seats: Size, timeout: Period) -> Outcome {
@@ -215,13 +213,11 @@ fn in_stretches(past: History, license: License, stretch_size: FewSteps) -> Outc
   play(Demand { ..Demand(past), stretch_size }, Timing(past, license.timeout), license.seats)
 }
 
-type ShortTimeout = Int where 1 <= it <= 25
-
 test "under any license, a replay agrees with the slow model" (
   moves: List<Move>,
   seats: FewSeats,
   new_seats: FewSeats,
-  minutes: ShortTimeout,
+  minutes: TrialMinutes,
   logs_timeouts: Bool,
   stretch_size: FewSteps,
 ) {
