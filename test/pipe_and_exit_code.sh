@@ -1,5 +1,5 @@
 #!/bin/sh
-# Checks the output and exit codes of the built program, $PROGRAM. It runs in an empty folder.
+# The built program, $PROGRAM, reads a log from a real pipe, and exits with 2 for a missing file.
 set -eu
 
 printf 'firm,seats,timeout_minutes\nAcme,1,30\n' > licenses.csv
