@@ -1,69 +1,134 @@
 # Turned Away at the Library
 
-A command for a publisher's licensing team. From a log of sign-ins, page requests, sign-outs, timeouts and refusals, it rebuilds each firm's active and idle occupancy, finds seats held by abandoned sessions, and joins a reader's retries into one lockout. Then it replays the demand with more seats, and with a shorter idle timeout. Given a target, it recommends a license for each renewal.
+A legal publisher licenses its research service by the seat. Each firm may have a fixed number of readers signed in at once, and a reader who does nothing for the firm's idle timeout loses their seat. When every seat is taken, the next reader is refused.
+
+This command helps the publisher's licensing team to prepare a renewal. It reads the server's log, and works out how often readers were really kept out. Then it estimates whether more seats or a shorter timeout would help, and recommends a license for each firm.
+
+## The two files
+
+The first file has a row for each firm's license. This is [sample/licenses.csv](sample/licenses.csv):
+
+    firm,seats,timeout_minutes
+    Abbott & Cole,2,30
+    "Birch, Dunn LLP",1,20
+
+The second is the log, which has a row for each event. [sample/log.csv](sample/log.csv) begins like this:
+
+    time,firm,reader,event
+    2026-11-02T09:00:00Z,Abbott & Cole,ann,sign_in
+    2026-11-02T09:04:00Z,Abbott & Cole,ann,page
+    2026-11-02T09:10:00Z,Abbott & Cole,bob,sign_in
+    2026-11-02T09:14:00Z,Abbott & Cole,bob,page
+    2026-11-02T09:19:00Z,Abbott & Cole,bob,page
+    2026-11-02T09:20:00Z,Abbott & Cole,cy,refusal
+    2026-11-02T09:20:30Z,Abbott & Cole,cy,refusal
+
+An event is `sign_in`, `page`, `sign_out`, `timeout` or `refusal`, and a time needs its zone. [Reading the files](#reading-the-files) has the other rules.
+
+## Preparing a renewal
+
+The report uses these words:
+
+- A **session** is one reader's time in a seat. It's **abandoned** if they never sign out, so that the seat stays taken until it times out.
+- A **lockout** is one reader's run of tries while others hold every seat, so ten quick retries are one lockout. The reader **gave up** if they didn't get in at the end of it.
+- A **replay** goes through the log again under a given license, to estimate what would have happened.
+- A reader is **cut off** when they come back from a pause to find their session gone. That's the cost of a shorter timeout.
+
+These commands build the program and run it on the sample, from the project's top folder. They ask for a license with no lockouts and at most one cut-off, where timeouts of 15 and 5 minutes are on offer:
 
     stet build
-    tmp/main sample/licenses.csv sample/log.csv
-    tmp/main sample/licenses.csv --add-seats 2 --timeout 10m --details < sample/log.csv
-    tmp/main sample/licenses.csv sample/log.csv --target 0.5% --csv
+    tmp/main sample/licenses.csv sample/log.csv --target 0 --cut-offs 1 --offer 15,5
 
-The first run prints [sample/report.txt](sample/report.txt), where each firm's report ends like this:
+It prints this for the first firm, and then a report of the same form for the second:
 
-                     Seats  Timeout  Lockouts  Gave up  Cut off  Peak
-    As licensed          2      30m         1        0        0     2
-    More seats           3      30m         0        0        0     3
-    Shorter timeout      2      15m         0        0        1     2
-    Both changes reduce lockouts equally.
+    Abbott & Cole: 2 seats, 30m idle timeout, 3 readers
 
-*Gave up* counts the lockouts in which the reader never got in. *Cut off* is the cost of a shorter timeout: how often a reader came back from a pause to find the session gone. *Peak* is the most seats held at once. The verdict weighs both changes against *As licensed*. If the log didn't keep to the license, that row's lockouts can differ from the log's, and a line below the table says so.
+      Occupancy
+        Sessions                   4 (1 abandoned)
+        Most seats held at once    2
+        Most seats active at once  2
+        Time with no seat free     29m 50s
+        Seat time active           52m 50s (52%)
+        Seat time idle, paused     24m 10s (24%)
+        Seat time idle, abandoned  25m (25%)
 
-| Option | Default | |
-|-|-|-|
-| `--add-seats N` | a tenth more, rounded up | the seats to add in the replay |
-| `--timeout TIME` | half the firm's | the idle timeout to try in the replay |
-| `--retry-gap TIME` | `10m` | a refusal this soon after the reader's last is a retry |
-| `--idle-after TIME` | `5m` | a seat is idle after this long without a request |
-| `--by-month` | | shows the log's figures for each calendar month |
-| `--details` | | lists each lockout, abandoned session and other refusal |
-| `--timeline` | | lists each change in occupancy |
-| `--target LIMIT` | | recommends a license with at most this many lockouts |
-| `--cut-offs LIMIT` | `10%` | the most cut-offs for a shorter timeout to qualify |
-| `--offer 20,10` | `60,45,30,20,15,10,5` | the timeouts on offer, in whole minutes |
-| `--csv` | | prints one row for each firm in place of the report |
+      Refusals
+        Lockouts                             1 (from 10 refusals)
+          where the reader gave up           0
+          begun while a seat was abandoned   1
+        Readers locked out                   1
+        Refusals while a seat was free       1
+        Refusals of a reader who had a seat  0
 
-The last three need `--target`, and `--csv` can't be used with `--by-month`, `--details`, `--timeline`, `--add-seats` or `--timeout`.
+      Replay
+                         Seats  Timeout  Lockouts  Gave up  Cut off  Peak
+        As licensed          2      30m         1        0        0     2
+        More seats           3      30m         0        0        0     3
+        Shorter timeout      2      15m         0        0        1     2
+        Both changes reduce lockouts equally.
 
-It exits with 1 for a mistake in a file, and names the line. For a mistake in the header that's the header's own, and for a file with no header it's line 1. It exits with 2 for a bad option, or if it can't read or write.
+      Renewal
+        Visits: 4. Lockouts allowed: 0. Cut-offs allowed: 1.
+                          Seats  Timeout  Lockouts  Gave up  Cut off  Peak
+        Meets the target      3      30m         0        0        0     3
+        Recommended           2      15m         0        0        1     2
+        Too many cut off      2       5m         0        0        4     2
+        Renew at 2 seats (now 2), 15m idle timeout (now 30m).
+        Check the log: this leaves out 1 refusal while a seat was free.
 
-## Renewals
+*Occupancy* and *Refusals* say what really happened. One reader was refused ten times while an abandoned session held a seat, which is one lockout.
 
-With `--target 0 --cut-offs 1 --offer 15,5`, this follows the table above:
+*Replay* tries more seats and a shorter timeout, and its last line weighs both against *As licensed*. *Peak* is the most seats held at once. If the log didn't keep to the license, the lockouts under *As licensed* can differ from the log's, and a line below the table says so. A report also has a section called *Check the log* if the log has gaps or doesn't fit the license.
 
-    Visits: 4. Lockouts allowed: 0. Cut-offs allowed: 1.
-                      Seats  Timeout  Lockouts  Gave up  Cut off  Peak
-    Meets the target      3      30m         0        0        0     3
-    Recommended           2      15m         0        0        1     2
-    Too many cut off      2       5m         0        0        4     2
-    Renew at 2 seats (now 2), 15m idle timeout (now 30m).
-    Check the log: this leaves out 1 refusal while a seat was free.
+*Renewal* has the recommendation. This firm needs a third seat at its present timeout, but it can keep to two if the timeout is 15 minutes. Without `--target` that section is left out, as in [sample/report.txt](sample/report.txt).
 
-A LIMIT is a whole number up to a billion, or a percentage with at most two decimals. A percentage is of the firm's **visits**, rounded down. Those are the log's sessions, plus its lockouts where the reader gave up. A firm with no visits gets no recommendation.
+The last line is a warning. It's there when a firm has a recommendation, and more refusals while a seat was free than its lockouts allowed. The log can't say why those readers were refused, so the figures leave them out. But a log looks like this if the firm has since bought a seat, and then the recommendation may be too small.
+
+### How a license is chosen
+
+`--target` and `--cut-offs` each take a LIMIT, which is a whole number up to a billion, or a percentage with at most two decimals. A percentage is of the firm's **visits**, rounded down. Those are the log's sessions, plus its lockouts where the reader gave up. A firm with no visits gets no recommendation.
 
 There's a row for the firm's own timeout, and for each shorter one on offer. It has the fewest seats such that they, and every larger number, meet the target, since a very small license can merge lockouts and look better than it is. A timeout qualifies if its cut-offs are within their limit, and the firm's own always does. The qualifying one with the fewest seats is recommended, and on a tie the longest.
 
-The last line above is a warning. It's there when a firm has a recommendation, and more refusals while a seat was free than its lockouts allowed. The log can't say why those readers were refused, so the figures leave them out. But a log looks like this if the firm has since bought a seat, and then the recommendation may be too small.
+### One row for each firm
 
-The CSV has these columns:
+With `--csv`, the command prints a table for a spreadsheet in place of the report:
+
+    tmp/main sample/licenses.csv sample/log.csv --target 0 --csv
+
+That prints:
 
     firm,seats,timeout_minutes,visits,lockouts,free_seat_refusals,new_seats,new_timeout_minutes,new_lockouts,new_cut_offs,check_log
+    Abbott & Cole,2,30,4,1,1,3,30,0,0,yes
+    "Birch, Dunn LLP",1,20,3,1,0,2,20,0,0,no
 
-`lockouts` and `free_seat_refusals` are the log's. The `new_` cells are the recommendation's, or empty. `check_log` is `yes` if the firm's report would have that warning, or the section "Check the log".
+`lockouts` and `free_seat_refusals` are the log's. The `new_` cells are the recommendation's, or empty. `check_log` is `yes` if the firm's report would have the warning above, or the section "Check the log".
 
-The search takes away one seat at a time, and replays only the stretches of the log that this can change. It shares the timeouts among the cores. On four cores, five weeks of 2,000 readers, about a million events, take 1 to 2 seconds with `--target 2%`, even if they all try on one evening. A year of them takes about 10 seconds and 2 GB. The slowest is a target so loose that the seats are full all day: `--target 100%` takes 10 to 20 seconds for a million events.
+## Options
+
+The command is `tmp/main LICENSES [LOG] [OPTIONS]`. It reads the log from standard input if LOG is left out, or is `-`.
+
+| Option | Default | What it does |
+|-|-|-|
+| `--target LIMIT` | | Recommends a license with at most this many lockouts. |
+| `--cut-offs LIMIT` | `10%` | Sets the most cut-offs for a shorter timeout to qualify. |
+| `--offer 20,10` | `60,45,30,20,15,10,5` | Lists the timeouts on offer, in whole minutes. |
+| `--csv` | | Prints one row for each firm in place of the report. |
+| `--add-seats N` | a tenth more, rounded up | Sets the seats to add under Replay. |
+| `--timeout TIME` | half the firm's | Sets the idle timeout to try under Replay. |
+| `--retry-gap TIME` | `10m` | Counts a refusal as a retry if it's this soon after the reader's last. |
+| `--idle-after TIME` | `5m` | Counts a seat as idle after this long without a request. |
+| `--by-month` | | Shows the log's figures for each calendar month. |
+| `--details` | | Lists each lockout, abandoned session and other refusal. |
+| `--timeline` | | Lists each change in the seats that are held. |
+
+`--cut-offs`, `--offer` and `--csv` need `--target`. `--csv` can't be used with `--by-month`, `--details`, `--timeline`, `--add-seats` or `--timeout`.
+
+The command exits with 1 for a mistake in a file, and names the line. For a mistake in the header that's the header's own, and for a file with no header it's line 1. It exits with 2 for a bad option, or if it can't read or write.
 
 ## By month
 
-`--by-month` adds this after Replay and any Renewal:
+`--by-month` adds a section after Replay and any Renewal. For a log of three months, it looks like this:
 
     Month    Sessions  Lockouts  Gave up  Free-seat refusals  Peak
     2026-11         1         0        0                   1     1
@@ -72,24 +137,21 @@ The search takes away one seat at a time, and replays only the stretches of the 
 
 These are the log's figures, and not a replay's. There's a row for each calendar month in UTC, from the firm's earliest event to its latest. A firm with no events has no such section.
 
-A row is what the report would say of that month's part of the log, unless something runs over a month's end. Then a run of retries is still one lockout, in the month of its first try, and a seat is still held until its session ends. So the lockouts, those given up and the free-seat refusals add up to the firm's. A session counts in each month in which it has a request, so the sessions can add up to more.
+The months are counted from the whole log. A row is what the report would say of that month's part, unless something runs over a month's end. Then a run of retries is still one lockout, in the month of its first try, and a seat is still held until its session ends. So the lockouts, those given up and the free-seat refusals add up to the firm's. A session counts in each month in which it has a request, so the sessions can add up to more.
 
-## Input
+## Reading the files
 
 Both files are CSV with a header. Columns may be in any order, and others are ignored. So are spaces around a cell, though a quoted one has to touch its commas. A needed column can't be given twice. A row with nothing but spaces and commas is skipped wherever it is, but counts when lines are numbered.
 
 A file has to be well-formed CSV in UTF-8 throughout, even in an unused column. So a stray quote or a Latin-1 letter in a note is a mistake, and so is a row that leaves off an unused cell. A row with nothing but a note isn't blank, and is refused for its empty cells.
 
-- **Licenses:** `firm,seats,timeout_minutes`, with one row for each firm.
-- **Log:** `time,firm,reader,event`. A time needs its zone, as in `2026-11-02T09:00:00Z`. An event is `sign_in`, `page`, `sign_out`, `timeout` or `refusal`. Rows may be in any order, but those with the same time must be in the order that they happened.
-
-Without `--target`, a firm with ten million events takes about 20 seconds and 2.5 GB of memory, or 4 GB with `--details --timeline`. `--by-month` adds about 2 seconds.
+The log's rows may be in any order, but those with the same time must be in the order that they happened.
 
 ## How it counts
 
-- A session with no sign-out is **abandoned**. It ends at its logged timeout, or else one idle timeout after its last request. An idle seat is **paused** if its reader comes back.
-- A **lockout** is one reader's run of retries while others held every seat. It ends when they get in, or stop for longer than the retry gap. Refusals while a seat was free, or while the reader had one, are reported separately and aren't replayed.
-- In a **replay**, readers ask at their logged times. One who gets in sooner than they really did has the same session, that much sooner. One who had given up stays for the median length of the firm's sessions under the replayed timeout. One who is newly refused tries again at each remaining request of their session, as one lockout. That lockout goes on into their next session, if it starts within the retry gap.
+- An abandoned session ends at its logged timeout, or else one idle timeout after its last request. An idle seat is **paused** if its reader comes back.
+- A lockout ends when the reader gets in, or stops trying for longer than the retry gap. Refusals while a seat was free, or while the reader had one, are reported separately and aren't replayed.
+- In a replay, readers ask at their logged times. One who gets in sooner than they really did has the same session, that much sooner. One who had given up stays for the median length of the firm's sessions under the replayed timeout. One who is newly refused tries again at each remaining request of their session, as one lockout. That lockout goes on into their next session, if it starts within the retry gap.
 
 A replay is an estimate, since no log shows people who had stopped trying, or how they'd act under another license. These limits can change a figure too:
 
@@ -97,9 +159,15 @@ A replay is an estimate, since no log shows people who had stopped trying, or ho
 - Coming back only to sign out isn't a cut-off, however long the pause.
 - Repeated rows count twice, so exports that overlap have too many refusals.
 
+## Time and memory
+
+Without `--target`, a firm with ten million events takes about 20 seconds and 2.5 GB of memory, or 4 GB with `--details --timeline`. `--by-month` adds about 2 seconds.
+
+A renewal's search takes away one seat at a time. It divides the log into **stretches**, and replays only those that losing the seat can change. It shares the timeouts among the cores. On four cores, five weeks of 2,000 readers, about a million events, take 1 to 2 seconds with `--target 2%`, even if they all try on one evening. A year of them takes about 10 seconds and 2 GB. The slowest is a target so loose that the seats are full all day: `--target 100%` takes 10 to 20 seconds for a million events.
+
 ## What's proved, and what's tested
 
-Proved, for every log, however little it keeps to the license:
+These rules are proved for every log, however little it keeps to the license:
 
 - **Sessions.** A session ends at its logged timeout, or at a sign-out that comes before the idle timeout is up. With neither, it ends exactly one idle timeout after its last request. No session runs past its reader's sign-out or timeout, or overlaps their next. Each of a reader's requests is in exactly one of their sessions.
 - **Occupancy.** The seats held at any instant are the firm's sessions that have begun and not ended.
@@ -111,14 +179,23 @@ Proved, for every log, however little it keeps to the license:
 
 These rules are proved of the parts that do the counting, and not of reading the files or printing the report. The rules on sessions, refusals and lockouts also rely on those parts being handed each reader's sign-outs, timeouts and refusals as they were logged, in the order of time. That is only tested.
 
-Only tested:
+The rest is only tested:
 
-- **That an unchanged replay gives the real lockouts,** if the log kept to the license. It's tried on logs from a model of the publisher's server, with ties between timeouts and other events, on generated logs that no server wrote, on every short log in a small world of two readers and one seat, and on a million events.
-- **The counts of any replay,** including that its quick retries make one lockout, against a slow model. The logs have early and late timeouts, missing sign-ins and more readers than seats. Putting their newest rows first has to change nothing, and so does replaying them in very short stretches.
-- **The printed report,** with its active and idle time, peaks, warnings, verdict, `--details` and `--timeline`, against slow models on the same kind of logs.
-- **The Renewal section and the CSV,** by examples, and on generated logs, where a license has to have the same figures in both and under Replay. Both have to warn of refusals that are left out exactly when a model server's own counts call for it.
-- **That a short rush doesn't make a renewal over three times as slow,** on a million events, with the rush at several times of day.
-- **The By month section,** and that it changes nothing else in the report, by examples and on generated logs. Where nothing runs over a month's end, each row has to match the report of that month's part. Where something does, the figures have to match a slow count, and the lockouts and free-seat refusals have to add up to the firm's.
-- **Reading the files and the options,** by examples, padded cells and damaged files. Generated blank rows and unused columns have to change nothing, and generated mistakes in a header have to name its line. Two firms' generated logs go through the whole command, which has to print their servers' counts.
+- **An unchanged replay gives the real lockouts,** if the log kept to the license. This is tried on logs from a model of the publisher's server, with ties between timeouts and other events, on generated logs that no server wrote, on every short log in a small world of two readers and one seat, and on a million events.
+- **The counts of any replay** are compared with a slow model's, which also checks that quick retries make one lockout. The logs have early and late timeouts, missing sign-ins and more readers than seats. Putting their newest rows first has to change nothing, and so does replaying them in very short stretches.
+- **The printed report** is compared with slow models on the same kind of logs. That covers its active and idle time, peaks, warnings, verdict, `--details` and `--timeline`.
+- **The Renewal section and the CSV** are tested by examples, and on generated logs, where a license has to have the same figures in both and under Replay. Both have to warn of refusals that are left out exactly when a model server's own counts call for it.
+- **A short rush doesn't make a renewal over three times as slow.** This is timed on a million events, with the rush at several times of day.
+- **The By month section** is tested by examples and on generated logs, and has to change nothing else in the report. Where nothing runs over a month's end, each row has to match the report of that month's part. Where something does, the figures have to match a slow count, and the lockouts and free-seat refusals have to add up to the firm's.
+- **Reading the files and the options** is tested by examples, padded cells and damaged files. Generated blank rows and unused columns have to change nothing, and generated mistakes in a header have to name its line. Two firms' generated logs go through the whole command, which has to print their servers' counts.
 
-Checked at run time: that each event's time is before the year 10000, which the proofs rely on. The command refuses a later one as a mistake in the file.
+The proofs rely on each event's time being before the year 10000, which is checked at run time. The command refuses a later one as a mistake in the file.
+
+## Working on the code
+
+`stet prove --thorough` checks the proofs, and `stet test --thorough --scripts` runs the tests. [NOTES.md](NOTES.md) lists the rules that a change has to keep.
+
+- src/input.stet reads the files, and src/history.stet rebuilds what happened from them.
+- src/replay.stet replays that history. It goes by stretches (stretch.stet), in which agenda.stet orders the readers' steps and house.stet takes each one.
+- src/renewal.stet, src/months.stet and src/doubts.stet work out the recommendation, the months and the warnings. The files in src/output/ put the figures into words.
+- A module's tests are beside it. Those in src/end_to_end/ run the whole command through the helpers in src/main.tests, and the scripts in test/ run the built program.
