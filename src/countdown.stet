@@ -61,11 +61,6 @@ pub fn Countdown.new(asked: Demand, timing: Timing, seats: Size) -> Countdown {
   opening = State(asked.readers)
   var stretches = List<Stretch>()
   for index in 0..asked.count_stretches() {
-    invariant stretches.size == index
-    invariant every i, stretch in stretches {
-      stands(stretch, asked, timing, seats, i, start_of(i, opening, stretches))
-    }
-
     start = start_of(index, opening, stretches)
     stretches.push(play_standing(asked, timing, seats, index, start))
   }

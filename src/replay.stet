@@ -42,6 +42,7 @@ pub fn play(asked: Demand, timing: Timing, seats: Size) -> Outcome {
   var total = Outcome {}, state = State(asked.readers)
   spec opening = state
   for index in 0..asked.count_stretches() {
+    // This is why the seat count needs no check when a stretch starts.
     invariant state.held() <= seats
     invariant every stretches: List<Stretch> {
       if is_replay(stretches, opening, asked, timing, seats) {
