@@ -35,9 +35,7 @@ fn add_skipping_blanks(edit rows: csv.LineReader, line: [u8]) -> csv.LineResult 
   outcome
 }
 
-fn check_syntax(outcome: csv.LineResult, line: Int) {
-  if outcome is :invalid(kind) { fail invalid(line, "{kind.message()}") }
-}
+fn malformed(kind: csv.ErrorKind, line: Int) -> Invalid { invalid(line, "{kind.message()}") }
 
 fn missing_column(column: Str, line: Int) -> Invalid {
   invalid(line, "there's no column called {column}")
@@ -47,13 +45,11 @@ fn missing_column(column: Str, line: Int) -> Invalid {
 // run over several lines, and a mistake in the header is put on the first of them.
 fn find_header(edit source: io.Reader, edit rows: csv.LineReader) -> Bool {
   while source.read_line() is some(line) {
-    outcome = add_skipping_blanks(edit rows, line)
-    check_syntax(outcome, rows.line)
+    if add_skipping_blanks(edit rows, line) is :invalid(kind) { fail malformed(kind, rows.line) }
     if not rows.names.is_empty() { return true }
   }
 
-  ending = rows.end()
-  check_syntax(ending, rows.line)
+  if rows.end() is :invalid(kind) { fail malformed(kind, rows.line) }
   false
 }
 
@@ -77,14 +73,13 @@ fn each_row<T: csv.Csv + Owned>(take source: io.Reader, handle: fn(T, Size) fail
   if not find_header(edit source, edit rows) { fail missing_column(needed[0], line: 1) }
   check_header(rows.names, needed, rows.line)
 
-  source.each_line(line => {
-    outcome = add_skipping_blanks(edit rows, line)
-    check_syntax(outcome, rows.error_line())
-    if outcome is :row { handle(decode<T>(rows), rows.line) }
+  source.each_line(line => match add_skipping_blanks(edit rows, line) {
+    :row => handle(decode<T>(rows), rows.line)
+    :need_input => {}
+    :invalid(kind) => fail malformed(kind, rows.error_line())
   })
 
-  ending = rows.end()
-  check_syntax(ending, rows.error_line())
+  if rows.end() is :invalid(kind) { fail malformed(kind, rows.error_line()) }
 }
 
 fn decode<T: csv.Csv + Owned>(rows: csv.LineReader) -> T {
